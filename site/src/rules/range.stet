@@ -1,0 +1,56 @@
+// A run of addresses, which needn't begin or end where a prefix does.
+import ./prefix { Address, Prefix, covers, everything }
+import ./remainder { remainder }
+
+// Addresses are in the order of their first differing bit, as binary numbers are.
+pub spec fn is_before(a: Address, b: Address) -> Bool {
+  a.family == b.family and any i in 0..a.bits.size { parts_at(a, b, i) and b.bits[i] }
+}
+
+pub spec fn parts_at(a: Address, b: Address, i: Int) -> Bool {
+  a.family == b.family
+    and 0 <= i < a.bits.size
+    and a.bits[i] != b.bits[i]
+    and every j in 0..i { a.bits[j] == b.bits[j] }
+}
+
+// The addresses from `first` to `last`, including both. There are none if `last` comes first.
+pub fn between(first: Address, last: Address) -> List<Prefix> {
+  require first.family == last.family
+  claim every address: Address {
+    covers(result, address)
+      == (address.family == first.family
+        and not is_before(address, first)
+        and not is_before(last, address))
+  }
+
+  remainder([everything(first.family)], beyond(first, false) + beyond(last, true))
+}
+
+// All that's above the address if `is_upward`, and otherwise all that's below it.
+fn beyond(edge: Address, is_upward: Bool) -> List<Prefix> {
+  claim every address: Address {
+    covers(result, address)
+      == any i in 0..edge.bits.size { parts_at(edge, address, i) and edge.bits[i] != is_upward }
+  }
+
+  var found = List<Prefix>()
+  for at, bit in edge.bits {
+    invariant every address: Address {
+      covers(found, address)
+        == any i in 0..at { parts_at(edge, address, i) and edge.bits[i] != is_upward }
+    }
+
+    if bit != is_upward { found.push(branch(edge, at)) }
+  }
+
+  found
+}
+
+// The addresses that first differ from `edge` at this bit.
+fn branch(edge: Address, at: Size) -> Prefix {
+  require at < edge.bits.size
+  claim every address: Address { result.contains(address) == parts_at(edge, address, at) }
+
+  edge.widened(at).half(not edge.bits[at])
+}
