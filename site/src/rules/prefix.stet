@@ -52,6 +52,14 @@ pub fn Prefix.widened(self, length: Size) -> Prefix {
   Prefix { family: @family, bits: @bits[..length] }
 }
 
+// The smallest prefix that has both this one and another of its family.
+pub fn Prefix.shared_with(self, other: Prefix) -> Prefix {
+  most = min(@bits.size, other.bits.size)
+  var length: Size = 0
+  while length < most and @bits[length] == other.bits[length] { length += 1 }
+  @widened(length)
+}
+
 pub fn Prefix.first(self) -> Address { @padded(false) }
 
 pub fn Prefix.last(self) -> Address { @padded(true) }

@@ -2,6 +2,9 @@
 import ./prefix { Address, Prefix, covers, everything }
 import ./remainder { remainder }
 
+// Both ends are included.
+pub data Range { first: Address, last: Address } where first.family == last.family
+
 // Addresses are in the order of their first differing bit, as binary numbers are.
 pub spec fn is_before(a: Address, b: Address) -> Bool {
   a.family == b.family and any i in 0..a.bits.size { parts_at(a, b, i) and b.bits[i] }
@@ -14,17 +17,20 @@ pub spec fn parts_at(a: Address, b: Address, i: Int) -> Bool {
     and every j in 0..i { a.bits[j] == b.bits[j] }
 }
 
-// The addresses from `first` to `last`, including both. There are none if `last` comes first.
-pub fn between(first: Address, last: Address) -> List<Prefix> {
-  require first.family == last.family
-  claim every address: Address {
-    covers(result, address)
-      == (address.family == first.family
-        and not is_before(address, first)
-        and not is_before(last, address))
-  }
+pub spec fn Range.has(self, address: Address) -> Bool {
+  address.family == @first.family
+    and not is_before(address, @first)
+    and not is_before(@last, address)
+}
 
-  remainder([everything(first.family)], beyond(first, false) + beyond(last, true))
+// The prefixes that the range is made of.
+pub fn Range.pieces(self) -> List<Prefix> {
+  claim every address: Address { covers(result, address) == @has(address) }
+
+  // Most ranges are one prefix, and need no search.
+  around = @first.shared_with(@last)
+  if around.first() == @first and around.last() == @last { return [around] }
+  remainder([everything(@first.family)], beyond(@first, false) + beyond(@last, true))
 }
 
 // All that's above the address if `is_upward`, and otherwise all that's below it.

@@ -3,7 +3,7 @@ fn address_ending(byte: u8) -> Address {
 }
 
 test "a range has the numbers between its ends" (first: u8, last: u8, other: u8) {
-  range = between(address_ending(first), address_ending(last))
+  range = Range { first: address_ending(first), last: address_ending(last) }.pieces()
   for byte in [first -% 1, first, other, last, last +% 1] {
     expect covers(range, address_ending(byte)) == (first <= byte <= last)
   }
@@ -11,5 +11,5 @@ test "a range has the numbers between its ends" (first: u8, last: u8, other: u8)
 
 test "a range can reach both ends of its family" {
   all = everything(each(:ipv4, :ipv6))
-  expect between(all.first(), all.last()) == [all]
+  expect Range { first: all.first(), last: all.last() }.pieces() == [all]
 }

@@ -1,0 +1,89 @@
+// Reads and writes prefixes as engineers do. Reading never guesses: text either says exactly one
+// thing, or is refused with the reason.
+import addr { Addr }
+import ./prefix { Address, Family, Prefix }
+import ./range { Range }
+
+pub type Mistake =
+  | blank
+  | bad_address(Text)
+  | no_length(Family)
+  | bad_length(Family)
+  | misaligned(start: Address, around: Prefix)
+  | backward(first: Address, last: Address)
+  | mixed_families
+
+// Reads text such as 192.0.2.0/24. A bare address is refused, since it's more often a prefix whose
+// length was forgotten than a single host.
+pub fn read_prefix(text: Str) -> Prefix fails Mistake {
+  // The prefix starts at the very address that was typed, and has the very length.
+  claim if succeeds {
+    addr.parsed_cidr(text.trim()) is some((start, length))
+      and result.first() == from_addr(start)
+      and result.length() == length
+  }
+
+  if text.is_blank() { fail :blank }
+  (front, back) = text.trim().cut('/')
+  start = read_address(front)
+  digits = back else fail :no_length(start.family)
+  around = start.widened(read_length(digits, start.family))
+  if around.first() != start { fail :misaligned(start, around) }
+  around
+}
+
+// Reads a prefix, or two addresses with a dash between them.
+pub fn read_range(text: Str) -> Range fails Mistake {
+  (front, some(back)) = text.replace("–", "-").cut('-') else {
+    whole = read_prefix(text)
+    return Range { first: whole.first(), last: whole.last() }
+  }
+
+  (first, last) = (read_address(front.trim()), read_address(back.trim()))
+  if first.family != last.family { fail :mixed_families }
+  if last.bits < first.bits { fail :backward(first, last) }
+  Range { first, last }
+}
+
+fn read_address(text: Str) -> Address fails Mistake {
+  from_addr(addr.parse(text) else fail :bad_address(text))
+}
+
+fn read_length(digits: Str, family: Family) -> Size fails Mistake {
+  length = digits.parse_digits(10) else fail :bad_length(family)
+  if length > family.width or (digits.size > 1 and digits[0] == '0') { fail :bad_length(family) }
+  length
+}
+
+pub fn prefix_text(prefix: Prefix) -> Text { "{address_text(prefix.first())}/{prefix.length()}" }
+
+pub fn address_text(address: Address) -> Text {
+  bytes = List.filled_by(address.bits.size / 8, at => byte_of(address.bits[at * 8..at * 8 + 8]))
+  "{addr.from_bytes(bytes) else panic("an address has 4 or 16 bytes")}"
+}
+
+pub fn span_text(first: Address, last: Address) -> Text {
+  "{address_text(first)} – {address_text(last)}"
+}
+
+// A range is written as a prefix if it's exactly one.
+pub fn range_text(range: Range) -> Text {
+  around = range.first.shared_with(range.last)
+  is_prefix = around.first() == range.first and around.last() == range.last
+  if is_prefix { prefix_text(around) } else { span_text(range.first, range.last) }
+}
+
+pub fn from_addr(address: Addr) -> Address {
+  family: Family = if address is :v4(_) { :ipv4 } else { :ipv6 }
+  bytes = address.bytes()
+  Prefix {
+    family,
+    bits: List.filled_by(family.width, i => (bytes[i / 8] & (0x80 >> (i % 8))) != 0),
+  }
+}
+
+fn byte_of(bits: [Bool]) -> u8 {
+  var byte: u8 = 0
+  for bit in bits { byte = byte * 2 + u8(bit) }
+  byte
+}

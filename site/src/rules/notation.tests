@@ -1,0 +1,40 @@
+expect read_prefix(" 128.0.0.0/2 ") == Prefix { family: :ipv4, bits: [true, false] }
+expect prefix_text(read_prefix("0.0.0.0/0")) == "0.0.0.0/0"
+expect prefix_text(read_prefix("2001:0DB8:0::/32")) == "2001:db8::/32"
+
+expect read_prefix(" ") fails :blank
+expect read_prefix("192.0.2.0") fails :no_length(:ipv4)
+expect read_prefix("198.18.5.0/22") fails :misaligned(_, _)
+expect read_prefix("2001:db8::1/64") fails :misaligned(_, _)
+expect read_prefix("2001:db8::/129") fails :bad_length(:ipv6)
+
+test "an address is never completed or reinterpreted" {
+  text = each("10/8", "192.0.2/24", "192.0.02.0/24", "192.0.256.0/24", "192.0.2.0 /24", "1::2::/32")
+  expect read_prefix(text) fails :bad_address(_)
+}
+
+test "a length is plain digits that fit the family" {
+  length = each("", "33", "024", "+24", "-1", " 24", "24/24", "24x", "99999999999999999999999")
+  expect read_prefix("192.0.2.0/{length}") fails :bad_length(:ipv4)
+}
+
+test "prefixes are read and written as the standard library does" (address: Addr, length: u8) {
+  net = addr.Net.new(address, length % 129) else return
+  prefix = read_prefix("{net}")
+  expect prefix_text(prefix) == "{net}"
+  expect address_text(prefix.last()) == "{net.last()}"
+  if net.first != address {
+    expect read_prefix("{address}/{net.prefix_length}") fails :misaligned(_, _)
+  }
+}
+
+expect range_text(read_range("192.0.2.10-192.0.2.20")) == "192.0.2.10 – 192.0.2.20"
+expect range_text(read_range("192.0.2.0 – 192.0.2.127")) == "192.0.2.0/25"
+
+expect read_range("192.0.2.10 - 192.0.2.20").pieces().map(prefix_text)
+  == ["192.0.2.10/31", "192.0.2.12/30", "192.0.2.16/30", "192.0.2.20/32"]
+
+expect read_range("192.0.2.20 - 192.0.2.10") fails :backward(_, _)
+expect read_range("192.0.2.0 - 2001:db8::") fails :mixed_families
+expect read_range("192.0.2.10-20") fails :bad_address("20")
+expect read_range("192.0.2.64/25") fails :misaligned(_, _)
