@@ -87,3 +87,12 @@ pub proof fn overlapping_is_sharing_an_address(a: Prefix, b: Prefix) {
   prove if a.contains(b) { a.contains(b.first()) and b.contains(b.first()) }
   prove if b.contains(a) { a.contains(a.first()) and b.contains(a.first()) }
 }
+
+pub proof fn touching_is_sharing_an_address(prefixes: [Prefix], other: Prefix) {
+  require touches(prefixes, other)
+  claim any address: Address { other.contains(address) and covers(prefixes, address) }
+
+  if prefixes.first_where(prefix => prefix.overlaps(other)) is some(prefix) {
+    overlapping_is_sharing_an_address(prefix, other)
+  }
+}
