@@ -1,0 +1,109 @@
+// Divides a block into the stretches that its ruler shows, and places them along it.
+import ./grant { Grant, Ruling }
+import ./prefix { Address, Prefix, covers }
+import ./remainder { remainder }
+
+// `part` is what's drawn, and `ruling` is the answer for `route`. They're the same prefix, unless
+// the letter's entry is wider than the ruler, as when two small blocks are announced as one.
+pub data Stretch { part: Prefix, route: Prefix, ruling: Ruling }
+
+pub fn Stretch.is_hatched(self) -> Bool { @ruling is not :permitted(_) }
+
+// An address is left plain just if some permitted route has it, and is drawn as withheld just if it
+// is.
+spec fn is_truthful(grant: Grant, stretch: Stretch) -> Bool {
+  every address: Address {
+    if stretch.part.contains(address) {
+      stretch.is_hatched()
+          != (any route: Prefix { route.contains(address) and grant.allows(route) })
+        and (stretch.ruling is :withheld(_)) == any range in grant.withheld { range.has(address) }
+    }
+  }
+}
+
+pub fn stretches(grant: Grant, area: Prefix) -> List<Stretch> {
+  require covers(grant.held, area)
+  claim every stretch in result { area.contains(stretch.part) and is_truthful(grant, stretch) }
+  claim every address: Address {
+    if area.contains(address) {
+      any stretch in result { stretch.part.contains(address) }
+    }
+  }
+
+  decreases area.family.width - area.bits.size
+
+  if as_one_stretch(grant, area) is some(stretch) { return [stretch] }
+  (lower, upper) = (area.half(false), area.half(true))
+  prove every address: Address {
+    area.contains(address) == (lower.contains(address) or upper.contains(address))
+  }
+
+  stretches(grant, lower) + stretches(grant, upper)
+}
+
+// Returns none unless one line of the letter settles the whole area.
+fn as_one_stretch(grant: Grant, area: Prefix) -> Stretch? {
+  claim if result is some(stretch) { stretch.part == area and is_truthful(grant, stretch) }
+
+  match grant.rule(area) {
+    :permitted(entry) | :too_small(entry) => {
+      route = grant.prefixes[entry]
+      proof entry_is_widest(grant, entry)
+      Stretch { part: area, route, ruling: grant.rule(route) }
+    }
+    :withheld(range) if covers(grant.withheld_pieces[range], area) => Stretch {
+      part: area,
+      route: area,
+      ruling: :withheld(range),
+    }
+    else => none
+  }
+}
+
+proof fn entry_is_widest(grant: Grant, entry: Size) {
+  require entry < grant.prefixes.size
+  claim every route: Prefix {
+    if grant.allows(route) and route.overlaps(grant.prefixes[entry]) {
+      grant.prefixes[entry].contains(route)
+    }
+  }
+}
+
+// Where something lies along a ruler, in hundredths of its length.
+pub data Place { start: F64, width: F64 }
+
+// A part that's wider than the ruler fills it.
+pub fn place(part: Prefix, ruler: Prefix) -> Place {
+  var start = 0.0, width = 100.0
+  for at in ruler.length()..part.length() {
+    width /= 2.0
+    if part.bits[at] { start += width }
+  }
+
+  Place { start, width }
+}
+
+// Divides the area into equal parts, by halving it this many times or until they're addresses.
+pub fn divisions(area: Prefix, halvings: Size) -> List<Prefix> {
+  if halvings == 0 or area.is_address() { return [area] }
+  divisions(area.half(false), halvings - 1) + divisions(area.half(true), halvings - 1)
+}
+
+// A stretch that's more halvings than this below its ruler is too thin to read.
+const readable_halvings = 5
+
+// More would bury the letter. Every thin stretch still shows on the block's own ruler, as a line.
+const max_details = 4
+
+// The parts of a block to draw again on rulers of their own, since their hatching is too fine.
+pub fn details(grant: Grant, block: Prefix) -> List<Prefix> {
+  require covers(grant.held, block)
+
+  surroundings = stretches(grant, block)
+    .filter(it => it.is_hatched() and it.part.length() > block.length() + readable_halvings)
+    .map(thin => thin.part.widened(thin.part.length() - 3))
+
+  var joined = remainder(surroundings, [])
+  joined.truncate(max_details)
+  joined
+}
