@@ -1,5 +1,10 @@
+import time { Date }
+import ./form { Form, Line }
 import ./grant { Grant, Limits }
 import ./notation { read_prefix, read_range }
+import ./samples { Sample }
+
+pub const today = Date { year: 2027, month: 1, day: 8 }
 
 // Each text is a list with spaces between its items.
 pub fn grant_of(held: Str, withheld: Str, limits: Limits = Limits {}) -> Grant {
@@ -8,4 +13,13 @@ pub fn grant_of(held: Str, withheld: Str, limits: Limits = Limits {}) -> Grant {
     withheld.words().list().map(word => read_range(word)),
     limits,
   )
+}
+
+// The first sample, with these lines in place of its own.
+pub fn form_of(held: [Str], withheld: [Str]) -> Form {
+  Form {
+    ..Sample.valley.form(today),
+    held: List.filled_by(held.size, at => Line { id: at, text: held[at] }),
+    withheld: List.filled_by(withheld.size, at => Line { id: held.size + at, text: withheld[at] }),
+  }
 }

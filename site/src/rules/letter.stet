@@ -1,0 +1,122 @@
+// Reads a form, and finds the problems that keep its letter a draft.
+import time { Date }
+import unicode
+import ./advice { explain, suggest }
+import ./asn { Asn, asn_advice, read_asn }
+import ./form { Field, Form, Line, Section }
+import ./grant { Grant }
+import ./notation { Mistake, read_prefix, read_range }
+import ./prefix { Prefix }
+import ./range { Range }
+
+// `at` is the line's position in its section.
+pub type Spot = field(Field) | line(section: Section, at: Size)
+
+pub data Problem { spot: Spot, message: Text, fixes: List<Text> = [] }
+
+pub type Letter {
+  pub readonly form: Form,
+  pub readonly grant: Grant,
+  pub readonly problems: List<Problem>,
+}
+  // The grant has just the lines that could be read, as they were read.
+  claim @grant.held == @form.held.filter_map(line => block_on(line))
+  claim @grant.withheld == @form.withheld.filter_map(line => range_on(line))
+  claim @grant.limits == @form.limits
+  // Any other line that has something on it keeps the letter a draft.
+  claim every line in @form.held {
+    line.is_unused() or block_on(line) is not none or @problems.size > 0
+  }
+  claim every line in @form.withheld {
+    line.is_unused() or range_on(line) is not none or @problems.size > 0
+  }
+
+pub fn Letter.new(form: Form) -> Letter {
+  claim result.form == form
+
+  held = form.held.filter_map(line => block_on(line))
+  withheld = form.withheld.filter_map(line => range_on(line))
+  problems = line_problems(form, :held) + line_problems(form, :withheld) + field_problems(form)
+  Letter { form, grant: Grant(held, withheld, form.limits), problems }
+}
+
+pub fn Letter.is_draft(self) -> Bool { @problems.size > 0 }
+
+pub fn Letter.problem_at(self, spot: Spot) -> Problem? {
+  @problems.first_where(problem => problem.spot == spot)
+}
+
+pub fn Letter.origin(self) -> Asn? {
+  read_asn(if @form.origin == :holder { @form.holder.asn } else { @form.carrier.asn })
+}
+
+pub fn Letter.first_day(self) -> Date? { Date.parse(@form.starts) }
+
+pub fn Letter.last_day(self) -> Date? {
+  if @form.is_open_ended { none } else { Date.parse(@form.ends) }
+}
+
+pub fn block_on(line: Line) -> Prefix? {
+  read_prefix(line.text) catch _ { return none }
+}
+
+pub fn range_on(line: Line) -> Range? {
+  read_range(line.text) catch _ { return none }
+}
+
+pub fn mistake_on(line: Line, section: Section) -> Mistake? {
+  match section {
+    :held => _ = read_prefix(line.text) catch mistake { return mistake }
+    :withheld => _ = read_range(line.text) catch mistake { return mistake }
+  }
+
+  none
+}
+
+fn line_problems(form: Form, section: Section) -> List<Problem> {
+  claim every line in form.lines(section) {
+    line.is_unused() or mistake_on(line, section) is none or result.size > 0
+  }
+
+  if section == :held and form.held.all(line => line.is_unused()) {
+    return [Problem { spot: :line(:held, 0), message: "List at least one block." }]
+  }
+
+  var problems = List<Problem>()
+  for at, line in form.lines(section) {
+    if line.is_unused() { continue }
+    mistake = mistake_on(line, section) else continue
+    problems.push(Problem {
+      spot: :line(section, at),
+      message: explain(mistake),
+      fixes: suggest(mistake),
+    })
+  }
+
+  problems
+}
+
+fn field_problems(form: Form) -> List<Problem> {
+  Field.all.filter_map(field => Problem {
+    spot: :field(field),
+    message: try complaint(form, field),
+  })
+}
+
+fn complaint(form: Form, field: Field) -> Text? {
+  text = unicode.trim(form.text(field))
+  match field {
+    :holder_name | :carrier_name | :signer if text.is_empty() => "Give a name."
+    // A holder whose routes start at the carrier needn't have an AS number.
+    :holder_asn if text.is_empty() and form.origin == :carrier => none
+    :holder_asn | :carrier_asn if read_asn(form.text(field)) is none => asn_advice
+    :ends if form.is_open_ended => none
+    :issued | :starts | :ends if Date.parse(form.text(field)) is none => "Give a whole date."
+    :ends if ends_before_it_starts(form) => "This is before the first day."
+    else => none
+  }
+}
+
+fn ends_before_it_starts(form: Form) -> Bool {
+  Date.parse(form.starts) is some(first) and Date.parse(form.ends) is some(last) and last < first
+}
