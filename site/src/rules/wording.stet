@@ -1,0 +1,159 @@
+// The letter's words. The paper, the plain text and the trial's quotation all come from here.
+import time { Date }
+import zone
+import ./amount { amount }
+import ./asn { read_asn }
+import ./form { Party, Section }
+import ./grant { Grant }
+import ./letter { Letter, block_on, mistake_on, range_on }
+import ./notation { prefix_text, range_text, span_text }
+import ./prefix { Family, Prefix }
+import ./remainder { remainder }
+
+pub table Clause | number: Int | title: Str {
+  holder         | 1           | "The Holder"
+  carrier        | 2           | "The Carrier"
+  term           | 3           | "Term"
+  authority      | 4           | "Authority"
+  held           | 5           | "Blocks held"
+  withheld       | 6           | "Ranges withheld"
+  prefixes       | 7           | "Prefixes covered"
+  smallest       | 8           | "Smallest pieces"
+  signature      | 9           | "Signature"
+}
+
+// The number of the clause's item at this position, such as "7.1".
+pub fn Clause.item(self, at: Size) -> Text { "{@number}.{at + 1}" }
+
+// This stands for whatever hasn't been filled in, or can't be read.
+const gap = "________"
+
+pub fn wording(letter: Letter, clause: Clause) -> Text {
+  form = letter.form
+  match clause {
+    :holder => party_text(form.holder)
+    :carrier => party_text(form.carrier)
+    :term if form.is_open_ended => "This letter is in force from {date_text(form.starts)} until the Holder revokes it in writing."
+    :term =>
+      "This letter is in force from {date_text(form.starts)} through {date_text(form.ends)}, "
+        + "unless the Holder revokes it sooner in writing."
+    :authority => "The Holder authorizes the Carrier to announce the prefixes in clause {Clause.prefixes.number} "
+      + "to its peers, customers and upstream providers, with {origin_text(letter)} as their only origin."
+    :held => "The Holder declares that it holds these blocks. No route may include an address outside them."
+    :withheld if form.withheld.all(line => line.is_unused()) => "No range is withheld."
+    :withheld =>
+      "No route may include an address in these ranges, even as part of a larger aggregate."
+    :prefixes if letter.grant.prefixes.is_empty() =>
+      "No address is both held and not withheld, so nothing may be announced."
+    :prefixes => "These are exactly the blocks held, less the ranges withheld. "
+      + "Each may be announced whole or in pieces, subject to clause {Clause.smallest.number}."
+    :smallest => "No route may be more specific than /{form.limits.ipv4} in IPv4 or /{form.limits.ipv6} in IPv6, "
+      + "even if clause {Clause.prefixes.number} lists it."
+    :signature => "I am authorized to sign this letter for the Holder."
+  }
+}
+
+pub fn or_gap(text: Str) -> Text {
+  if text.is_blank() { gap } else { text.trim() }
+}
+
+pub fn date_text(typed: Str) -> Text {
+  date = Date.parse(typed) else return gap
+  zone.format("%-d %B %Y", date.start_of_day())
+}
+
+pub fn origin_text(letter: Letter) -> Text {
+  if letter.origin() is some(number) { "AS{number}" } else { "AS{gap}" }
+}
+
+// The name, the AS number and the address, on separate lines.
+fn party_text(party: Party) -> Text {
+  var lines: List<Text> = [or_gap(party.name)]
+  if read_asn(party.asn) is some(number) { lines.push("AS{number}") }
+  if not party.address.is_blank() { lines.push(party.address.trim()) }
+  lines.join("\n")
+}
+
+// A numbered block or range.
+pub data Item { key number: Text, text: Text, note: Text, amount: Text }
+
+// These match the grant's `held`, one for one.
+pub fn held_items(letter: Letter) -> List<Item> {
+  var items = List<Item>()
+  for line in letter.form.held {
+    block = block_on(line) else continue
+    items.push(Item {
+      number: Clause.held.item(items.size),
+      text: prefix_text(block),
+      note: line.note.trim(),
+      amount: amount([block], block.family),
+    })
+  }
+
+  items
+}
+
+// These match the grant's `withheld`, one for one.
+pub fn withheld_items(letter: Letter) -> List<Item> {
+  var items = List<Item>()
+  for line in letter.form.withheld {
+    range = range_on(line) else continue
+    items.push(Item {
+      number: Clause.withheld.item(items.size),
+      text: range_text(range),
+      note: line.note.trim(),
+      amount: amount(letter.grant.withheld_pieces[items.size], range.first.family),
+    })
+  }
+
+  items
+}
+
+// A draft quotes each line that it has left out, so that nobody takes it to be complete.
+pub fn unread_lines(letter: Letter, section: Section) -> List<Text> {
+  letter.form.lines(section)
+    .filter(line => not line.is_unused() and mistake_on(line, section) is not none)
+    .map(
+      line => "“{or_gap(line.text)}” can't be used as written, and isn't counted as {section.name}."
+    )
+}
+
+// A row of the schedule of prefixes.
+pub data Entry {
+  number: Text,
+  prefix: Text,
+  span: Text,
+  amount: Text,
+  terms: Text,
+  is_too_small: Bool,
+}
+
+pub fn entries(grant: Grant) -> List<Entry> {
+  List.filled_by(grant.prefixes.size, at => {
+    listed = grant.prefixes[at]
+    Entry {
+      number: Clause.prefixes.item(at),
+      prefix: prefix_text(listed),
+      span: span_text(listed.first(), listed.last()),
+      amount: amount([listed], listed.family),
+      terms: terms(grant, listed),
+      is_too_small: grant.rule(listed) is :too_small(_),
+    }
+  })
+}
+
+fn terms(grant: Grant, listed: Prefix) -> Text {
+  if grant.rule(listed) is :too_small(_) { return "no, too small" }
+  longest = grant.limits.longest(listed.family)
+  if listed.length() == longest { "/{longest} only" } else { "/{listed.length()} to /{longest}" }
+}
+
+// The subtraction in figures, for each family that she holds.
+pub fn totals(grant: Grant) -> List<Text> {
+  held = remainder(grant.held, [])
+  withheld = remainder(grant.held, grant.prefixes)
+  Family.all.filter(family => held.any(block => block.family == family)).map(family => {
+    "{family.label}: {amount(held, family)} held, less {amount(withheld, family)} withheld, "
+      + "leaves {amount(grant.prefixes, family)}."
+  })
+}

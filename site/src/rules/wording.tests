@@ -1,0 +1,37 @@
+import ./helpers { form_of, grant_of, today }
+import ./samples { Sample }
+
+test "the schedule says how each prefix may be announced" {
+  rows = entries(grant_of("198.18.0.0/22", "198.18.3.0/25"))
+  expect rows.map(row => "{row.number} {row.prefix}: {row.terms}") == [
+    "7.1 198.18.0.0/23: /23 to /24",
+    "7.2 198.18.2.0/24: /24 only",
+    "7.3 198.18.3.128/25: no, too small",
+  ]
+}
+
+test "totals count an address once, and only if it's held" {
+  grant = grant_of("198.18.0.0/22 198.18.1.0/24", "198.18.3.0-198.18.4.255 198.18.3.0/25")
+  expect totals(grant)
+    == ["IPv4: 1,024 addresses held, less 256 addresses withheld, leaves 768 addresses."]
+}
+
+test "a line that can't be read is quoted, and takes no number" {
+  letter = Letter(form_of(["198.18.0.0/22"], ["198.18.1.0/23", "", "198.18.2.0/24"]))
+  expect withheld_items(letter)
+    == [Item { number: "6.1", text: "198.18.2.0/24", note: "", amount: "256 addresses" }]
+  expect unread_lines(letter, :withheld)
+    == ["“198.18.1.0/23” can't be used as written, and isn't counted as withheld."]
+}
+
+test "the letter only says that nothing is withheld if nothing was entered" {
+  expect wording(Letter(form_of(["192.0.2.0/24"], [""])), :withheld) == "No range is withheld."
+  expect wording(Letter(form_of(["192.0.2.0/24"], ["x"])), :withheld).starts_with("No route may")
+}
+
+test "the term and the origin follow the form" {
+  letter = Letter(Sample.island.form(today))
+  expect wording(letter, :term)
+    == "This letter is in force from 8 January 2027 until the Holder revokes it in writing."
+  expect wording(letter, :authority).ends_with("with AS64505 as their only origin.")
+}
