@@ -1,4 +1,5 @@
 // The letter's words. The paper, the plain text and the trial's quotation all come from here.
+import fields
 import time { Date }
 import zone
 import ./amount { amount }
@@ -46,7 +47,7 @@ pub fn wording(letter: Letter, clause: Clause) -> Text {
     :prefixes if letter.grant.prefixes.is_empty() =>
       "No address is both held and not withheld, so nothing may be announced."
     :prefixes => "These are exactly the blocks held, less the ranges withheld. "
-      + "Each may be announced whole or in pieces, subject to clause {Clause.smallest.number}."
+      + "Each may be announced whole or in pieces, within the limits of clause {Clause.smallest.number}."
     :smallest => "No route may be more specific than /{form.limits.ipv4} in IPv4 or /{form.limits.ipv6} in IPv6, "
       + "even if clause {Clause.prefixes.number} lists it."
     :signature => "I am authorized to sign this letter for the Holder."
@@ -127,6 +128,8 @@ pub data Entry {
   terms: Text,
   is_too_small: Bool,
 }
+
+pub Entry is fields.Fields
 
 pub fn entries(grant: Grant) -> List<Entry> {
   List.filled_by(grant.prefixes.size, at => {

@@ -1,0 +1,14 @@
+// The letter that's being written.
+import locale
+import time
+import ./rules/letter { Letter }
+import ./rules/samples { Sample }
+
+var form = Sample.valley.form(today())
+
+pub live letter = Letter(@form)
+
+fn today() -> time.Date {
+  now = Clock.now()
+  locale.local_date(now) else time.date(now)
+}

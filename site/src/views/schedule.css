@@ -1,0 +1,11 @@
+.schedule { margin-bottom: 0.4rem; overflow: visible; border: 0; border-radius: 0; background: none; box-shadow: none }
+.schedule :global(table) { table-layout: auto }
+.schedule :global(:is(th, td)) { position: static; height: auto; padding: 0.2rem 0.7rem 0.2rem 0; background: none; vertical-align: baseline }
+.schedule :global(:is(th, td):last-child) { padding-right: 0 }
+.schedule :global(th) { border-bottom: 1px solid var(--ink); color: var(--faint-ink); font: 700 0.62rem var(--font-sans); letter-spacing: 0.06em; text-transform: uppercase }
+.schedule :global(td) { border-bottom: 1px solid var(--hairline); font: 0.75rem/1.35 var(--mono) }
+.schedule :global(td.entry-number) { font: 700 0.75rem var(--font-sans) }
+.schedule :global(td.entry-prefix) { color: var(--typed-ink); font-size: 0.85rem; font-weight: 700 }
+.schedule :global(td.entry-span) { color: var(--faint-ink); font: 0.72rem var(--font-sans) }
+.schedule :global(.too-small td:is(.entry-prefix, .entry-terms)) { color: var(--too-small-ink) }
+.total { margin: 0; font-size: 0.85rem; font-style: italic }
