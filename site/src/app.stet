@@ -1,3 +1,4 @@
+import widgets/tooltips
 import ./document
 import ./views/paper { Paper }
 
@@ -6,5 +7,6 @@ view Page() {
     <div class="desk">
       <div class="blotter"><Paper letter={document.letter}/></div>
     </div>
+    <tooltips.Tooltips/>
   </main>
 }

@@ -32,3 +32,27 @@ test "the schedule has the prefixes that were worked out by hand" {
     "IPv6: 256 × /48 held, less 4 × /48 withheld, leaves 252 × /48.",
   ]
 }
+
+test "a ruler is drawn to scale, and hatched over what's withheld" {
+  tab = open_tab("/")
+  expect tab.texts(css("#block-1 .stretch b")) == ["7.1", "7.2", "6.1", "7.3", "7.4", "6.2", "7.5"]
+  expect tab.texts(css("#block-1 .withheld b")) == ["6.1", "6.2"]
+  expect tab.texts(css("#block-1 .quarter"))
+    == ["198.18.0.0", "198.18.4.0", "198.18.8.0", "198.18.12.0"]
+
+  // The block has sixteen /24s, so each stretch is measured in those.
+  bar = tab.bounding_box(css("#block-1 .bar"))
+  boxes = tab.bounding_boxes(css("#block-1 .stretch"))
+  unit = bar.width / 16.0
+  expect boxes.map(box => ((box.x - bar.x) / unit).to_fixed(1))
+    == ["0.0", "4.0", "5.0", "6.0", "8.0", "12.0", "14.0"]
+  expect boxes.map(box => (box.width / unit).to_fixed(1))
+    == ["4.0", "1.0", "1.0", "2.0", "4.0", "2.0", "2.0"]
+}
+
+test "hatching that's too fine to read is drawn again, enlarged" {
+  tab = open_tab("/")
+  expect tab.texts(css(".detail p")) == ["2001:db8:a0::/43, enlarged"]
+  expect tab.texts(css(".detail .stretch b")) == ["7.8", "6.3", "7.9", "7.10"]
+  expect tab.attribute(css(".detail polygon"), "points") == "62.5,0 75,0 95,10 5,10"
+}

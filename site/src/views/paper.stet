@@ -1,10 +1,9 @@
 // The letter as it's printed: a form of numbered boxes.
 import ../rules/form { Section }
 import ../rules/letter { Letter }
-import ../rules/wording {
-  Clause, date_text, held_items, or_gap, unread_lines, withheld_items, wording,
-}
+import ../rules/wording { Clause, date_text, or_gap, unread_lines, withheld_items, wording }
 import ./item { ItemLine }
+import ./rulers { Rulers }
 import ./schedule { Schedule }
 
 pub view Paper(letter: Letter) {
@@ -17,7 +16,7 @@ pub view Paper(letter: Letter) {
       <ClauseBox letter={letter} clause={:authority}/>
       <ClauseBox letter={letter} clause={:held}>
         <UnreadLines letter={letter} section={:held}/>
-        for item in held_items(letter) { <ItemLine item={item}/> }
+        <Rulers letter={letter}/>
       </ClauseBox>
       <ClauseBox letter={letter} clause={:withheld}>
         <UnreadLines letter={letter} section={:withheld}/>

@@ -1,0 +1,99 @@
+// Each block that's held, drawn as a ruler that's hatched where permission stops.
+import ../rules/grant { Grant }
+import ../rules/letter { Letter }
+import ../rules/notation { address_text, prefix_text }
+import ../rules/prefix { Prefix }
+import ../rules/ruler { Stretch, details, divisions, place, stretches }
+import ../rules/wording { Clause, held_items }
+import ./item { ItemLine }
+
+table Shading | class: Literal | meaning: Str            | clause: Clause {
+  plain       | "permitted"    | "May be announced"      | :prefixes
+  hatched     | "withheld"     | "Withheld"              | :withheld
+  crossed     | "too-small"    | "Too small to announce" | :smallest
+}
+
+// How a stretch is shaded, and the number of the item that it's labeled with.
+fn marking(stretch: Stretch) -> (Shading, Text) {
+  match stretch.ruling {
+    :permitted(entry) => (:plain, Clause.prefixes.item(entry))
+    :too_small(entry) => (:crossed, Clause.prefixes.item(entry))
+    :withheld(range) => (:hatched, Clause.withheld.item(range))
+    :not_held => panic("a ruler only shows what's held")
+  }
+}
+
+pub view Rulers(letter: Letter) {
+  grant = letter.grant
+
+  for at, item in held_items(letter) {
+    block = grant.held[at]
+    <figure id="block-{at + 1}">
+      <ItemLine item={item}/>
+      <Ruler grant={grant} area={block}/>
+      for order, detail in details(grant, block) key order {
+        <Detail grant={grant} block={block} area={detail}/>
+      }
+    </figure>
+  }
+
+  if not grant.held.is_empty() { <Legend/> }
+}
+
+view Ruler(grant: Grant, area: Prefix) {
+  <div class="ruler" role="group" aria-label="Ruler of {prefix_text(area)}">
+    <div class="bar">
+      for at, stretch in stretches(grant, area) key at {
+        <StretchBox stretch={stretch} area={area}/>
+      }
+    </div>
+    <Scale area={area}/>
+  </div>
+}
+
+view StretchBox(stretch: Stretch, area: Prefix) {
+  (shading, number) = marking(stretch)
+  spot = place(stretch.part, area)
+
+  <div
+    class="stretch {shading.class}"
+    style.left="{spot.start.round_to(3)}%"
+    style.width="{spot.width.round_to(3)}%"
+    data-tip="{number} · {prefix_text(stretch.route)} · {shading.meaning}"
+  >
+    <span><b>{number}</b>" /{stretch.route.length()}"</span>
+  </div>
+}
+
+// Each quarter is labeled with the address that it starts at.
+view Scale(area: Prefix) {
+  <div class="scale">
+    for at, quarter in divisions(area, 2) key at {
+      <div class="quarter">
+        for tick in 0..divisions(quarter, 3).size key tick { <i></i> }
+        <span>{address_text(quarter.first())}</span>
+      </div>
+    }
+  </div>
+}
+
+// A fan runs from the area's place in the block to a ruler of its own.
+view Detail(grant: Grant, block: Prefix, area: Prefix) {
+  spot = place(area, block)
+
+  <div class="detail">
+    <svg viewBox="0 0 100 10" preserveAspectRatio="none" aria-hidden="true">
+      <polygon points="{spot.start},0 {spot.start + spot.width},0 95,10 5,10"/>
+    </svg>
+    <Ruler grant={grant} area={area}/>
+    <p>"{prefix_text(area)}, enlarged"</p>
+  </div>
+}
+
+view Legend() {
+  <ul class="legend">
+    for shading in Shading.all {
+      <li><i class={shading.class}></i>"{shading.meaning} (clause {shading.clause.number})"</li>
+    }
+  </ul>
+}
