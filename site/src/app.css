@@ -1,4 +1,15 @@
 @media screen {
-  .desk { background: #26343f; min-width: 0 }
-  .blotter { padding: 1.5rem clamp(0.5rem, 2vw, 2rem) 3rem }
+  .desk { min-width: 0; background: #26343f }
+  .blotter { padding: 1.25rem clamp(0.5rem, 2vw, 2rem) 3rem }
+}
+
+/* On a wide screen, the editor and the letter scroll separately. */
+@media screen and (min-width: 60rem) {
+  .workspace { display: grid; grid-template: minmax(0, 1fr) / clamp(25rem, 33vw, 31rem) 1fr; height: 100dvh }
+  .desk { display: flex; flex-direction: column }
+  .side, .blotter { position: relative; overflow-y: auto }
+}
+
+@media print {
+  .side { display: none }
 }

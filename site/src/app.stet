@@ -1,9 +1,11 @@
 import widgets/tooltips
 import ./document
+import ./views/editor { Editor }
 import ./views/paper { Paper }
 
 view Page() {
   <main class="workspace">
+    <div class="side"><Editor/></div>
     <div class="desk">
       <div class="blotter"><Paper letter={document.letter}/></div>
     </div>

@@ -1,0 +1,129 @@
+// The fields that fill in the letter.
+import ../document
+import ../rules/amount { amount }
+import ../rules/form { Field }
+import ../rules/prefix { Family, everything }
+import ../rules/wording { Clause }
+
+pub view Editor() {
+  form = document.letter.form
+
+  <div class="editor">
+    <Group title="Smallest pieces" clauses={[:smallest]}>
+      <div class="fields even">
+        <label>
+          "Smallest in IPv4"
+          <select value={form.limits.ipv4} on.change={document.make(:ipv4_limit(value))}>
+            <Lengths family={:ipv4}/>
+          </select>
+        </label>
+        <label>
+          "Smallest in IPv6"
+          <select value={form.limits.ipv6} on.change={document.make(:ipv6_limit(value))}>
+            <Lengths family={:ipv6}/>
+          </select>
+        </label>
+      </div>
+    </Group>
+    <Group title="Parties" clauses={[:holder, :carrier, :authority]}><Parties/></Group>
+    <Group title="Dates" clauses={[:term]}><Dates/></Group>
+    <Group title="Signature" clauses={[:signature]}>
+      <div class="fields even">
+        <TextField field={:signer}/>
+        <TextField field={:signer_title}/>
+        <TextField field={:contact} is_wide/>
+      </div>
+    </Group>
+  </div>
+}
+
+view Group(title: Str, clauses: [Clause], children: view()) {
+  <section>
+    <header>
+      <h2>{title}</h2>
+      for clause in clauses {
+        <button
+          class="plain"
+          aria-label="Show clause {clause.number}"
+          data-tip="Show clause {clause.number}"
+          on.click={Window.scroll_to("clause-{clause.number}")}
+        >
+          "{clause.number}"
+        </button>
+      }
+    </header>
+    children()
+  </section>
+}
+
+view Lengths(family: Family) {
+  for length in 0..=family.width {
+    piece = everything(family).first().widened(length)
+    <option value="{length}">
+      if family == :ipv4 { "/{length} · {amount([piece], family)}" } else { "/{length}" }
+    </option>
+  }
+}
+
+view Parties() {
+  <div class="fields">
+    <TextField field={:holder_name}/>
+    <TextField field={:holder_asn}/>
+    <TextField field={:holder_address} is_wide/>
+    <TextField field={:carrier_name}/>
+    <TextField field={:carrier_asn}/>
+    <TextField field={:carrier_address} is_wide/>
+    <label class="whole-row">
+      "Routes originate from"
+      <select value={document.letter.form.origin} on.change={document.make(:origin(value))}>
+        <option value="holder">"The holder's AS"</option>
+        <option value="carrier">"The carrier's AS"</option>
+      </select>
+    </label>
+  </div>
+}
+
+view Dates() {
+  is_open_ended = document.letter.form.is_open_ended
+
+  <div class="fields even">
+    <TextField field={:issued}/>
+    <TextField field={:reference}/>
+    <TextField field={:starts}/>
+    if not is_open_ended { <TextField field={:ends}/> }
+    <label class="whole-row">
+      <input
+        type="checkbox"
+        checked={is_open_ended}
+        on.change={document.make(:open_ended(checked))}
+      />
+      "In force until revoked"
+    </label>
+  </div>
+}
+
+view TextField(field: Field, is_wide: Bool = false) {
+  text = document.letter.form.text(field)
+  problem = document.letter.problem_at(:field(field))
+
+  <div class="field" class.whole-row={is_wide}>
+    <label>
+      {field.label}
+      if field is :holder_address | :carrier_address {
+        <textarea rows="2" value={text} on.input={document.make(:text(field, value))}></textarea>
+      } else {
+        <input
+          id="field-{field.name}"
+          type={if field is :issued | :starts | :ends { "date" } else { "text" }}
+          aria-invalid={problem is not none}
+          aria-describedby="about-{field.name}"
+          value={text}
+          on.input={document.make(:text(field, value))}
+        />
+      }
+    </label>
+    if problem is some(found) {
+      <small id="about-{field.name}" class="danger">{found.message}</small>
+    }
+  </div>
+}

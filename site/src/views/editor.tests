@@ -1,0 +1,46 @@
+import test_tabs { css, open_tab }
+
+with test_tabs
+
+test "each field fills in its own place on the letter" {
+  tab = open_tab("/")
+  for (label, text) in [
+    ("Holder", "Tarn Net"), ("Holder's AS", "64501"), ("Holder's address", "1 Tarn Lane"),
+    ("Carrier", "Haul"), ("Carrier's AS", "as64502"), ("Carrier's address", "2 Haul Way"),
+    ("Date of letter", "2031-01-02"), ("Reference", "R-9"), ("First day", "2031-02-03"),
+    ("Last day", "2032-04-05"), ("Signed by", "Ada"), ("Job title", "Chief"),
+    ("Contact", "ada@tarn.example"),
+  ] {
+    tab.type(label, text)
+  }
+
+  expect tab.texts(css("#clause-1 .wording")) == ["Tarn Net AS64501 1 Tarn Lane"]
+  expect tab.texts(css("#clause-2 .wording")) == ["Haul AS64502 2 Haul Way"]
+  expect tab.has_text(css("#clause-3"), "from 3 February 2031 through 5 April 2032")
+  expect tab.has_text(css("#clause-4"), "with AS64501 as")
+  expect tab.texts(css(".paper header dd")) == ["2 January 2031", "R-9"]
+  expect tab.texts(css(".signature div:not(.sign-here) dd")) == ["Ada", "Chief", "ada@tarn.example"]
+
+  tab.type("Routes originate from", "carrier")
+  expect tab.has_text(css("#clause-4"), "with AS64502 as")
+}
+
+test "a missing last day makes a draft, and never a letter without an end" {
+  tab = open_tab("/")
+  tab.type("Last day", "")
+  expect tab.is_visible("Give a whole date.") and tab.is_visible(css(".stamp"))
+  expect tab.has_text(css("#clause-3"), "through ________")
+  tab.click("In force until revoked")
+  expect not tab.is_visible(css(".stamp"))
+  expect tab.has_text(css("#clause-3"), "until the Holder revokes it")
+}
+
+test "a stricter limit changes the wording, the schedule and the hatching together" {
+  tab = open_tab("/")
+  tab.type("Smallest in IPv4", "23")
+  tab.type("Smallest in IPv6", "45")
+  expect tab.has_text(css("#clause-8"), "than /23 in IPv4 or /45 in IPv6")
+  expect tab.texts(css("tr.too-small td.entry-prefix")) == ["198.18.4.0/24", "2001:db8:a0::/46"]
+  expect tab.texts(css("#block-1 .too-small b")) == ["7.2"]
+  expect tab.texts(css(".detail .too-small b")) == ["7.8"]
+}
