@@ -8,6 +8,10 @@ pub type Change =
   | open_ended(Bool)
   | ipv4_limit(Ipv4Length)
   | ipv6_limit(Ipv6Length)
+  | add_line(Section)
+  | line(section: Section, id: Int, change: LineChange)
+
+pub type LineChange = text(Text) | note(Text) | fix(Text) | paste(Text) | remove
 
 pub fn apply(edit form: Form, change: Change) {
   match change {
@@ -16,5 +20,41 @@ pub fn apply(edit form: Form, change: Change) {
     :open_ended(is_open_ended) => form.is_open_ended = is_open_ended
     :ipv4_limit(length) => form.limits.ipv4 = length
     :ipv6_limit(length) => form.limits.ipv6 = length
+    :add_line(section) => {
+      id = unused_id(form.lines(section))
+      form.lines(section).push(Line { id })
+    }
+    :line(section, id, line_change) => change_line(edit form.lines(section), id, line_change)
   }
 }
+
+fn change_line(edit lines: List<Line>, id: Int, change: LineChange) {
+  at = lines.find_where(line => line.id == id) else return
+  match change {
+    :text(text) | :fix(text) => lines[at].text = text
+    :note(note) => lines[at].note = note
+    :paste(text) => paste_after(edit lines, at, text)
+    :remove => _ = lines.remove(at)
+  }
+}
+
+// Each pasted row becomes a line, with whatever follows a # or a tab as its note. They take the
+// place of the line at `at` only if that's unused.
+fn paste_after(edit lines: List<Line>, at: Size, text: Str) {
+  for count, row in pasted_rows(text) {
+    split = row.find_in(note_marks) else row.size
+    note = if split < row.size { row[split + 1..] } else { "" }
+    id = unused_id(lines)
+    lines.insert(at + count + 1, Line { id, text: row[..split].trim(), note: note.trim() })
+  }
+
+  if lines[at].is_unused() { _ = lines.remove(at) }
+}
+
+const note_marks = ascii_set("#\t")
+
+pub fn pasted_rows(text: Str) -> List<Text> {
+  text.lines().filter(row => not row.is_blank()).map(row => "{row.trim()}")
+}
+
+fn unused_id(lines: [Line]) -> Int { (lines.map(line => line.id).max() else 0) + 1 }

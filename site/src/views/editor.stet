@@ -4,11 +4,14 @@ import ../rules/amount { amount }
 import ../rules/form { Field }
 import ../rules/prefix { Family, everything }
 import ../rules/wording { Clause }
+import ./lines { Lines }
 
 pub view Editor() {
   form = document.letter.form
 
   <div class="editor">
+    <Group title="Blocks held" clauses={[:held]}><Lines section={:held}/></Group>
+    <Group title="Ranges withheld" clauses={[:withheld]}><Lines section={:withheld}/></Group>
     <Group title="Smallest pieces" clauses={[:smallest]}>
       <div class="fields even">
         <label>

@@ -1,0 +1,90 @@
+// The editable list of blocks held, or of ranges withheld.
+import icons { Icon }
+import ../document
+import ../rules/change { LineChange, pasted_rows }
+import ../rules/form { Line, Section }
+import ./complaint { Complaint }
+
+table hint(section: Section) -> Str {
+  :held     => "IPv4 or IPv6. You can paste a whole list."
+  :withheld => "A prefix, or first address – last address."
+}
+
+pub view Lines(section: Section) {
+  fn add_line() {
+    document.make(:add_line(section))
+    Window.focus("line-{section.name}-{document.letter.form.lines(section).size - 1}")
+  }
+
+  lines = document.letter.form.lines(section)
+
+  <ul>
+    for at, line in lines { <LineRow section={section} at={at} line={line}/> }
+  </ul>
+  if lines.is_empty() and document.letter.problem_at(:line(section, 0)) is some(problem) {
+    <Complaint message={problem.message} fixes={[]}/>
+  }
+  <footer>
+    <button id="add-{section.name}" class="small" on.click={add_line()}>
+      <Icon name={icons.plus}/>"Add a {section.noun.lower_ascii()}"
+    </button>
+    <small class="muted">{hint(section)}</small>
+  </footer>
+}
+
+view LineRow(section: Section, at: Size, line: Line) {
+  fn make(change: LineChange) { document.make(:line(section, line.id, change)) }
+
+  name = "{section.noun} {at + 1}"
+  problem = document.letter.problem_at(:line(section, at))
+
+  <li class="line-{section.name}" class.long={line.text.char_count() > 22}>
+    <input
+      id="line-{section.name}-{at}"
+      class="addresses"
+      aria-label={name}
+      aria-invalid={problem is not none}
+      aria-describedby="about-{section.name}-{at}"
+      placeholder="Address/length"
+      spellcheck="false"
+      autocomplete="off"
+      autocapitalize="off"
+      value={line.text}
+      on.input={make(:text(value))}
+      on.paste={
+        if pasted_rows(event.text).size < 2 { return }
+        event.prevent_default()
+        make(:paste(event.text))
+      }
+    />
+    <input
+      class="note"
+      aria-label="Note on {name.lower_ascii()}"
+      placeholder="Note to print"
+      value={line.note}
+      on.input={make(:note(value))}
+    />
+    <button
+      class="ghost icon"
+      aria-label="Remove {name.lower_ascii()}"
+      on.click={
+        make(:remove)
+        Window.focus("add-{section.name}")
+      }
+    >
+      <Icon name={icons.x}/>
+    </button>
+    if problem is some(found) {
+      <Complaint
+        id="about-{section.name}-{at}"
+        class="about"
+        message={found.message}
+        fixes={found.fixes}
+        on.fix={
+          make(:fix(value))
+          Window.focus("line-{section.name}-{at}")
+        }
+      />
+    }
+  </li>
+}

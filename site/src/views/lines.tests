@@ -1,0 +1,60 @@
+import test_tabs { css, open_tab }
+import ./helpers { is_stamped, open_with, printed_prefixes }
+
+with test_tabs
+
+test "a new range takes the focus, and breaks the block as it's typed" {
+  tab = open_with("198.18.0.0/22", "198.18.0.0/24")
+  tab.click("Add a range")
+  expect tab.is_focused("Range 2") and not is_stamped(tab)
+  tab.type("Range 2", "198.18.2.128 - 198.18.3.63")
+  expect printed_prefixes(tab)
+    == ["198.18.1.0/24", "198.18.2.0/25", "198.18.3.64/26", "198.18.3.128/25"]
+}
+
+test "a misaligned block stays as typed, and a draft, until she picks a fix" {
+  tab = open_with("198.18.6.0/22", "198.18.7.0/24")
+  tab.focus("Holder")
+  expect tab.value("Block 1") == "198.18.6.0/22" and is_stamped(tab)
+  expect tab.is_visible("A /22 can't start at 198.18.6.0.")
+  expect printed_prefixes(tab).is_empty() and tab.count(css(".ruler")) == 0
+  tab.click("Use 198.18.6.0/23")
+  expect printed_prefixes(tab) == ["198.18.6.0/24"] and not is_stamped(tab)
+}
+
+test "the letter owns up to a range that it couldn't withhold" {
+  tab = open_with("198.18.0.0/22", "198.18.1/24")
+  expect is_stamped(tab) and tab.is_visible("Draft: do not sign")
+  expect tab.texts(css("#clause-6 .unread"))
+    == ["“198.18.1/24” can't be used as written, and isn't counted as withheld."]
+}
+
+test "removing a line leaves the others as they were" {
+  tab = open_tab("/")
+  tab.click("Remove range 2")
+  expect tab.value("Range 2") == "2001:db8:a4::/46"
+  expect tab.texts(css("#clause-6 .addresses")) == ["198.18.5.0/24", "2001:db8:a4::/46"]
+}
+
+test "a letter with no blocks is a draft that allows nothing" {
+  tab = open_with("192.0.2.0/24", "192.0.2.0/25")
+  tab.click("Remove block 1")
+  expect is_stamped(tab) and tab.is_visible("List at least one block.")
+  expect tab.has_text(css("#clause-7"), "nothing may be announced")
+}
+
+test "a pasted list becomes lines, mistakes and all" {
+  tab = open_with("198.18.0.0/24", "198.18.0.0/24")
+  tab.click("Add a block")
+  tab.paste("Block 2", "192.0.2.0/25 # Rack #1\r\n\n\t192.0.2.128/25\tSouth\n203.0.113.1/24\n")
+  expect tab.count(css(".line-held")) == 4 and is_stamped(tab)
+  expect tab.value("Note on block 2") == "Rack #1" and tab.value("Note on block 3") == "South"
+  expect tab.value("Block 4") == "203.0.113.1/24"
+  expect printed_prefixes(tab) == ["192.0.2.0/24"]
+}
+
+test "pasting a list over a range keeps that range withheld" {
+  tab = open_with("198.18.0.0/22", "198.18.0.0/24")
+  tab.paste("Range 1", "198.18.1.0/24\n198.18.2.0/24")
+  expect printed_prefixes(tab) == ["198.18.3.0/24"]
+}
