@@ -50,12 +50,6 @@ pub fn Letter.origin(self) -> Asn? {
   read_asn(if @form.origin == :holder { @form.holder.asn } else { @form.carrier.asn })
 }
 
-pub fn Letter.first_day(self) -> Date? { Date.parse(@form.starts) }
-
-pub fn Letter.last_day(self) -> Date? {
-  if @form.is_open_ended { none } else { Date.parse(@form.ends) }
-}
-
 pub fn block_on(line: Line) -> Prefix? {
   read_prefix(line.text) catch _ { return none }
 }
