@@ -19,4 +19,9 @@
   --highlighter: #fff4bf;
 }
 
+/* Whatever decides the trial is highlighted, but not on the printout. */
+@media screen {
+  .paper .cited { background: var(--highlighter) }
+}
+
 @page { margin: 14mm }

@@ -2,11 +2,13 @@ import widgets/tooltips
 import ./document
 import ./views/editor { Editor }
 import ./views/paper { Paper }
+import ./views/trial_panel { TrialPanel }
 
 view Page() {
   <main class="workspace">
     <div class="side"><Editor/></div>
     <div class="desk">
+      <TrialPanel/>
       <div class="blotter"><Paper letter={document.letter}/></div>
     </div>
     <tooltips.Tooltips/>

@@ -97,3 +97,15 @@ fn judge_route(grant: Grant, route: Prefix) -> Verdict {
     }
   }
 }
+
+// Routes that are worth a try: a whole block, the last entry, and a piece of the first.
+pub fn examples(grant: Grant) -> Set<Text> {
+  var routes = Set<Text>()
+  if grant.held.first() is some(block) { routes.add(prefix_text(block)) }
+  if grant.prefixes.last() is some(entry) { routes.add(prefix_text(entry)) }
+  if grant.prefixes.first() is some(entry) and not entry.is_address() {
+    routes.add(prefix_text(entry.half(true)))
+  }
+
+  routes
+}

@@ -1,7 +1,8 @@
+import ../probe
 import ../rules/wording { Item }
 
 pub view ItemLine(item: Item) {
-  <p class="item">
+  <p class="item" class.cited={probe.cites(item.number)}>
     <b>"{item.number} "</b>
     <span class="addresses">"{item.text} "</span>
     <i>"{item.note} "</i>

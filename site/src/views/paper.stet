@@ -1,4 +1,5 @@
 // The letter as it's printed: a form of numbered boxes.
+import ../probe
 import ../rules/form { Section }
 import ../rules/letter { Letter }
 import ../rules/wording { Clause, date_text, or_gap, unread_lines, withheld_items, wording }
@@ -47,7 +48,11 @@ view Heading(letter: Letter) {
 }
 
 view ClauseBox(letter: Letter, clause: Clause, children: view()) {
-  <section id="clause-{clause.number}" class="clause clause-{clause.name}">
+  <section
+    id="clause-{clause.number}"
+    class="clause clause-{clause.name}"
+    class.cited={probe.cites("{clause.number}")}
+  >
     <h3><span>"{clause.number}"</span>" {clause.title}"</h3>
     <p class="wording">{wording(letter, clause)}</p>
     children()

@@ -11,7 +11,7 @@ figure { margin: 0 0 0.4rem; break-inside: avoid }
     repeating-linear-gradient(135deg, #c2922f 0 1px, #fff9e8 1px 6px);
 }
 
-.stretch { position: absolute; inset-block: 0; display: grid; place-content: center; border-left: 1px solid var(--ink); container-type: inline-size }
+.stretch { position: absolute; inset-block: 0; display: grid; place-content: center; min-height: 0; padding: 0; border-radius: 0; cursor: pointer; border-left: 1px solid var(--ink); container-type: inline-size }
 
 /* However thin it is, hatching stays in sight, on top of its neighbors. */
 .stretch.too-small { z-index: 1; min-width: 4px; border-color: currentColor }
@@ -22,6 +22,11 @@ figure { margin: 0 0 0.4rem; break-inside: avoid }
 .stretch:not(.permitted) span { background: white }
 @container (min-width: 1.15rem) { .stretch span { display: block } .stretch b { font-size: 0.58rem } }
 @container (min-width: 2rem) { .stretch b { font-size: 0.72rem } }
+
+.stretch:hover { filter: brightness(0.94) }
+.marker { position: absolute; inset-block: -5px; z-index: 2; min-width: 6px; border: 2px solid var(--ink); border-radius: 3px; background: #ffd83d22; box-shadow: 0 0 0 2px #ffd83d; pointer-events: none }
+@media (prefers-reduced-motion: no-preference) { .marker { transition: left 150ms, width 150ms } }
+@media print { .marker { display: none } }
 
 .scale { display: flex; background: linear-gradient(var(--ink), var(--ink)) right top / 1px 0.9rem no-repeat }
 .quarter { position: relative; display: flex; flex: 1; flex-wrap: wrap; align-content: start; min-width: 0 }

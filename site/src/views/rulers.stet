@@ -1,4 +1,5 @@
 // Each block that's held, drawn as a ruler that's hatched where permission stops.
+import ../probe
 import ../rules/grant { Grant }
 import ../rules/letter { Letter }
 import ../rules/notation { address_text, prefix_text }
@@ -46,6 +47,9 @@ view Ruler(grant: Grant, area: Prefix) {
       for at, stretch in stretches(grant, area) key at {
         <StretchBox stretch={stretch} area={area}/>
       }
+      if probe.verdict is some(verdict) and verdict.route.overlaps(area) {
+        <Marker route={verdict.route} area={area}/>
+      }
     </div>
     <Scale area={area}/>
   </div>
@@ -55,14 +59,28 @@ view StretchBox(stretch: Stretch, area: Prefix) {
   (shading, number) = marking(stretch)
   spot = place(stretch.part, area)
 
-  <div
-    class="stretch {shading.class}"
+  // It's left out of the tab order, since a ruler can have hundreds and any route can be typed.
+  <button
+    tabindex="-1"
+    aria-label="Try {prefix_text(stretch.route)}"
+    on.click={probe.set_route(prefix_text(stretch.route))}
+    class="plain stretch {shading.class}"
     style.left="{spot.start.round_to(3)}%"
     style.width="{spot.width.round_to(3)}%"
     data-tip="{number} · {prefix_text(stretch.route)} · {shading.meaning}"
   >
     <span><b>{number}</b>" /{stretch.route.length()}"</span>
-  </div>
+  </button>
+}
+
+view Marker(route: Prefix, area: Prefix) {
+  spot = place(route, area)
+
+  <div
+    class="marker"
+    style.left="{spot.start.round_to(3)}%"
+    style.width="{spot.width.round_to(3)}%"
+  ></div>
 }
 
 // Each quarter is labeled with the address that it starts at.

@@ -1,5 +1,6 @@
 // The table of prefixes that the letter covers, with its totals.
 import extra/data_table { column }
+import ../probe
 import ../rules/grant { Grant }
 import ../rules/wording { entries, totals }
 
@@ -25,6 +26,7 @@ pub view Schedule(grant: Grant) {
             table={@table}
             index={at}
             row={row}
+            class.cited={probe.cites(row.record.number)}
             class.too-small={row.record.is_too_small}
           />
         }

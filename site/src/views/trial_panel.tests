@@ -1,0 +1,57 @@
+import test_tabs { css, open_tab, role }
+
+with test_tabs
+
+test "a permitted route cites its entry, and is marked on its own ruler" {
+  tab = open_tab("/")
+  tab.type("Try an announcement", "198.18.9.0/24")
+  expect tab.texts(css(".decision p"))
+    == ["Permitted by clause 7.4 198.18.9.0/24 is a piece of 198.18.8.0/22."]
+  expect tab.texts(css(".cited .entry-prefix")) == ["198.18.8.0/22"]
+  expect tab.count(css(".cited")) == 1 and tab.count(css(".marker")) == 1
+  style = tab.attribute(css("#block-1 .marker"), "style") else ""
+  expect style.contains("left: 56.25%") and style.contains("width: 6.25%")
+}
+
+test "an exclusion quotes and highlights the clause as it's printed" {
+  (label, text, number) = each(
+    ("Try an announcement", "198.18.9.0/25", 8),
+    ("Try an announcement", "203.0.113.0/24", 5),
+    ("From origin", "AS64510", 4),
+    ("On day", "1999-12-31", 3),
+  )
+
+  tab = open_tab("/")
+  tab.type("Try an announcement", "198.18.9.0/24")
+  tab.type(label, text)
+  expect tab.texts(css(".decision strong")) == ["Excluded by clause {number}"]
+  expect tab.texts(css("blockquote"))
+    == tab.texts(css("#clause-{number}.cited .wording")).map(words => "“{words}”")
+}
+
+test "clicking the hatching tries it, and the answer follows later edits" {
+  tab = open_tab("/")
+  tab.click("Try 198.18.12.0/23")
+  expect tab.texts(css(".decision strong")) == ["Excluded by clause 6.2"]
+  expect tab.texts(css(".cited i")) == ["School district"]
+  tab.click("Remove range 1")
+  expect tab.texts(css(".decision strong")) == ["Excluded by clause 6.1"]
+  tab.click("Remove range 1")
+  expect tab.texts(css(".decision strong")) == ["Permitted by clause 7.1"]
+}
+
+test "a misaligned trial gets no verdict until it's fixed" {
+  tab = open_tab("/")
+  tab.type("Try an announcement", "198.18.6.0/22")
+  expect tab.count(css(".decision, .cited, .marker")) == 0
+  tab.click("Use 198.18.4.0/22")
+  expect tab.texts(css(".decision strong")) == ["Excluded by clause 6.1"]
+}
+
+test "a draft's answer says that it may change" {
+  tab = open_tab("/")
+  tab.click(role(:button, "198.18.2.0/23"))
+  expect not tab.has_text(css(".decision"), "still a draft")
+  tab.type("Range 1", "198.18.2.0/22")
+  expect tab.has_text(css(".decision"), "still a draft")
+}
