@@ -5,7 +5,7 @@
 
 /* On a wide screen, the editor and the letter scroll separately. */
 @media screen and (min-width: 60rem) {
-  .workspace { display: grid; grid-template: minmax(0, 1fr) / clamp(25rem, 33vw, 31rem) 1fr; height: 100dvh }
+  .workspace { display: grid; grid-template: auto minmax(0, 1fr) / clamp(25rem, 33vw, 31rem) 1fr; height: 100dvh }
   .desk { display: flex; flex-direction: column }
   .side, .blotter { position: relative; overflow-y: auto }
 }

@@ -1,15 +1,52 @@
-// The letter that's being written.
+// The letter that's being written, which is saved in the browser at each change.
 import locale
+import storage
 import time
-import ./rules/change { Change, apply }
+import extra/undo { History }
+import ./rules/change { Change, apply, continues }
+import ./rules/form { Form }
 import ./rules/letter { Letter }
 import ./rules/samples { Sample }
 
-var form = Sample.valley.form(today())
+pub var opened_on = today()
+pub var history = History<Form>.new()
+var last_change: Change? = none
 
-pub live letter = Letter(@form)
+live saved =
+  storage.slot("letter", Sample.valley.form(@opened_on), on.outside_change: forget_history())
 
-pub fn make(change: Change) { apply(edit @form, change) }
+pub live letter = Letter(@saved.value)
+
+pub fn make(change: Change) {
+  before = copy @saved.value
+  @saved.change(form => apply(edit form, change))
+  if @saved.value == before { return }
+  if not (@last_change is some(last) and continues(last, change)) { @history.record(before) }
+  @last_change = change
+}
+
+pub fn start_from(sample: Sample) { make(:replace(sample.form(today()))) }
+
+pub fn step_back() {
+  var form = copy @saved.value
+  if @history.undo(edit form) { restore(form) }
+}
+
+pub fn step_forward() {
+  var form = copy @saved.value
+  if @history.redo(edit form) { restore(form) }
+}
+
+fn restore(form: Form) {
+  @saved.set(form)
+  @last_change = none
+}
+
+// Once another tab has changed the letter, an Undo here would erase its work.
+fn forget_history() {
+  @history.clear()
+  @last_change = none
+}
 
 fn today() -> time.Date {
   now = Clock.now()

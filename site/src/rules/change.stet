@@ -10,6 +10,7 @@ pub type Change =
   | ipv6_limit(Ipv6Length)
   | add_line(Section)
   | line(section: Section, id: Int, change: LineChange)
+  | replace(Form)
 
 pub type LineChange = text(Text) | note(Text) | fix(Text) | paste(Text) | remove
 
@@ -25,6 +26,7 @@ pub fn apply(edit form: Form, change: Change) {
       form.lines(section).push(Line { id })
     }
     :line(section, id, line_change) => change_line(edit form.lines(section), id, line_change)
+    :replace(other) => form = other
   }
 }
 
@@ -58,3 +60,14 @@ pub fn pasted_rows(text: Str) -> List<Text> {
 }
 
 fn unused_id(lines: [Line]) -> Int { (lines.map(line => line.id).max() else 0) + 1 }
+
+// Whether `next` is more typing in the same place, so that one Undo should take back both.
+pub fn continues(last: Change, next: Change) -> Bool {
+  match (last, next) {
+    (:text(field, _), :text(next_field, _)) => field == next_field
+    (:line(section, id, before), :line(next_section, next_id, after)) => section == next_section
+      and id == next_id
+      and (before, after) is (:text(_), :text(_)) | (:note(_), :note(_))
+    else => false
+  }
+}

@@ -1,0 +1,64 @@
+// The bar along the top, which says whether the letter is ready and has the commands.
+import icons { Icon }
+import widgets/menus
+import ../document
+import ../rules/letter { Problem }
+import ../rules/samples { Sample }
+
+pub view Toolbar() {
+  <header class="toolbar">
+    <h1><Icon name={icons.ruler}/>"Route Authorization Letter"</h1>
+    <Readiness/>
+    <div class="commands">
+      <button
+        class="ghost icon"
+        aria-label="Undo"
+        data-tip="Undo"
+        disabled={not document.history.can_undo()}
+        on.click={document.step_back()}
+      >
+        <Icon name={icons.undo_2}/>
+      </button>
+      <button
+        class="ghost icon"
+        aria-label="Redo"
+        data-tip="Redo"
+        disabled={not document.history.can_redo()}
+        on.click={document.step_forward()}
+      >
+        <Icon name={icons.redo_2}/>
+      </button>
+      <menus.Menu class="ghost">
+        view label() { "Start from" <Icon name={icons.chevron_down}/> }
+        for sample in Sample.all {
+          <menus.MenuItem on.click={document.start_from(sample)}>{sample.title}</menus.MenuItem>
+        }
+      </menus.Menu>
+      <button class="primary" on.click={Window.print()}><Icon name={icons.printer}/>"Print"</button>
+    </div>
+  </header>
+}
+
+view Readiness() {
+  problems = document.letter.problems
+
+  <p class="readiness" role="status">
+    if problems.first() is some(first) {
+      <button class="plain" data-tip="Go to the first" on.click={go_to(first)}>
+        <span class="badge danger">
+          "Draft: {problems.size.with_noun("thing", "things")} to fix"
+        </span>
+      </button>
+    } else {
+      <span class="badge success">"Ready to sign"</span>
+    }
+  </p>
+}
+
+fn go_to(problem: Problem) {
+  Window.focus(match problem.spot {
+    :field(field) => "field-{field.name}"
+    :line(section, _) if document.letter.form.lines(section).is_empty() => "add-{section.name}"
+    :line(section, at) => "line-{section.name}-{at}"
+  })
+}
