@@ -9,7 +9,7 @@ pub type Change =
   | ipv4_limit(Ipv4Length)
   | ipv6_limit(Ipv6Length)
   | add_line(Section)
-  | line(section: Section, id: Int, change: LineChange)
+  | line(section: Section, at: Size, change: LineChange)
   | replace(Form)
 
 pub type LineChange = text(Text) | note(Text) | fix(Text) | paste(Text) | remove
@@ -21,17 +21,15 @@ pub fn apply(edit form: Form, change: Change) {
     :open_ended(is_open_ended) => form.is_open_ended = is_open_ended
     :ipv4_limit(length) => form.limits.ipv4 = length
     :ipv6_limit(length) => form.limits.ipv6 = length
-    :add_line(section) => {
-      id = unused_id(form.lines(section))
-      form.lines(section).push(Line { id })
-    }
-    :line(section, id, line_change) => change_line(edit form.lines(section), id, line_change)
+    :add_line(section) => form.lines(section).push(Line {})
+    :line(section, at, line_change) => change_line(edit form.lines(section), at, line_change)
     :replace(other) => form = other
   }
 }
 
-fn change_line(edit lines: List<Line>, id: Int, change: LineChange) {
-  at = lines.find_where(line => line.id == id) else return
+fn change_line(edit lines: List<Line>, at: Size, change: LineChange) {
+  // Another tab may have just removed the line.
+  if at >= lines.size { return }
   match change {
     :text(text) | :fix(text) => lines[at].text = text
     :note(note) => lines[at].note = note
@@ -46,8 +44,7 @@ fn paste_after(edit lines: List<Line>, at: Size, text: Str) {
   for count, row in pasted_rows(text) {
     split = row.find_in(note_marks) else row.size
     note = if split < row.size { row[split + 1..] } else { "" }
-    id = unused_id(lines)
-    lines.insert(at + count + 1, Line { id, text: row[..split].trim(), note: note.trim() })
+    lines.insert(at + count + 1, Line { text: row[..split].trim(), note: note.trim() })
   }
 
   if lines[at].is_unused() { _ = lines.remove(at) }
@@ -59,14 +56,12 @@ pub fn pasted_rows(text: Str) -> List<Text> {
   text.lines().filter(row => not row.is_blank()).map(row => "{row.trim()}")
 }
 
-fn unused_id(lines: [Line]) -> Int { (lines.map(line => line.id).max() else 0) + 1 }
-
 // Whether `next` is more typing in the same place, so that one Undo should take back both.
 pub fn continues(last: Change, next: Change) -> Bool {
   match (last, next) {
     (:text(field, _), :text(next_field, _)) => field == next_field
-    (:line(section, id, before), :line(next_section, next_id, after)) => section == next_section
-      and id == next_id
+    (:line(section, at, before), :line(next_section, next_at, after)) => section == next_section
+      and at == next_at
       and (before, after) is (:text(_), :text(_)) | (:note(_), :note(_))
     else => false
   }

@@ -12,7 +12,7 @@ pub table Section | noun: Str {
   withheld        | "Range"
 }
 
-pub data Line { key id: Int, text: Text = "", note: Text = "" }
+pub data Line { text: Text = "", note: Text = "" }
 
 pub data Form {
   holder: Party = Party {},

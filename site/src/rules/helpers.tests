@@ -19,7 +19,7 @@ pub fn grant_of(held: Str, withheld: Str, limits: Limits = Limits {}) -> Grant {
 pub fn form_of(held: [Str], withheld: [Str]) -> Form {
   Form {
     ..Sample.valley.form(today),
-    held: List.filled_by(held.size, at => Line { id: at, text: held[at] }),
-    withheld: List.filled_by(withheld.size, at => Line { id: held.size + at, text: withheld[at] }),
+    held: List.filled_by(held.size, at => Line { text: held[at] }),
+    withheld: List.filled_by(withheld.size, at => Line { text: withheld[at] }),
   }
 }

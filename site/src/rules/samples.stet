@@ -21,7 +21,7 @@ pub fn Sample.form(self, today: Date) -> Form {
 
 fn blank(today: Date) -> Form {
   ends = today.plus_months(12)?.plus_days(-1) else today
-  Form { issued: "{today}", starts: "{today}", ends: "{ends}", held: [Line { id: 1 }] }
+  Form { issued: "{today}", starts: "{today}", ends: "{ends}", held: [Line {}] }
 }
 
 fn valley(today: Date) -> Form {
@@ -39,13 +39,13 @@ fn valley(today: Date) -> Form {
     },
     reference: "AVF-LOA-017",
     held: [
-      Line { id: 1, text: "198.18.0.0/20", note: "Subscribers" },
-      Line { id: 2, text: "2001:db8::/40", note: "Subscribers and core" },
+      Line { text: "198.18.0.0/20", note: "Subscribers" },
+      Line { text: "2001:db8::/40", note: "Subscribers and core" },
     ],
     withheld: [
-      Line { id: 3, text: "198.18.5.0/24", note: "County hospital" },
-      Line { id: 4, text: "198.18.12.0/23", note: "School district" },
-      Line { id: 5, text: "2001:db8:a4::/46", note: "County hospital" },
+      Line { text: "198.18.5.0/24", note: "County hospital" },
+      Line { text: "198.18.12.0/23", note: "School district" },
+      Line { text: "2001:db8:a4::/46", note: "County hospital" },
     ],
     signer: "Imogen Okafor",
     signer_title: "Network Engineer",
@@ -65,11 +65,11 @@ fn island(today: Date) -> Form {
     reference: "Circuit FS-2291",
     is_open_ended: true,
     held: [
-      Line { id: 1, text: "198.19.64.0/22", note: "North island" },
-      Line { id: 2, text: "198.19.68.0/23", note: "South island" },
-      Line { id: 3, text: "198.19.70.0/23", note: "Ferries and harbor" },
+      Line { text: "198.19.64.0/22", note: "North island" },
+      Line { text: "198.19.68.0/23", note: "South island" },
+      Line { text: "198.19.70.0/23", note: "Ferries and harbor" },
     ],
-    withheld: [Line { id: 4, text: "198.19.66.40 – 198.19.66.95", note: "Coast guard" }],
+    withheld: [Line { text: "198.19.66.40 – 198.19.66.95", note: "Coast guard" }],
     signer: "Freya Linklater",
     signer_title: "Technical Secretary",
     contact: "freya@skerry.example",
@@ -81,10 +81,10 @@ fn messy(today: Date) -> Form {
     ..valley(today),
     reference: "AVF-LOA-018",
     held: [
-      Line { id: 1, text: "198.18.0.0/20", note: "Subscribers" },
-      Line { id: 2, text: "198.18.34.0/22", note: "Bought last spring" },
-      Line { id: 3, text: "203.0.113/24", note: "Servers" },
+      Line { text: "198.18.0.0/20", note: "Subscribers" },
+      Line { text: "198.18.34.0/22", note: "Bought last spring" },
+      Line { text: "203.0.113/24", note: "Servers" },
     ],
-    withheld: [Line { id: 4, text: "198.18.6.255 – 198.18.5.0", note: "County hospital" }],
+    withheld: [Line { text: "198.18.6.255 – 198.18.5.0", note: "County hospital" }],
   }
 }

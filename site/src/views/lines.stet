@@ -19,7 +19,7 @@ pub view Lines(section: Section) {
   lines = document.letter.form.lines(section)
 
   <ul>
-    for at, line in lines { <LineRow section={section} at={at} line={line}/> }
+    for at, line in lines key at { <LineRow section={section} at={at} line={line}/> }
   </ul>
   if lines.is_empty() and document.letter.problem_at(:line(section, 0)) is some(problem) {
     <Complaint message={problem.message} fixes={[]}/>
@@ -33,7 +33,7 @@ pub view Lines(section: Section) {
 }
 
 view LineRow(section: Section, at: Size, line: Line) {
-  fn make(change: LineChange) { document.make(:line(section, line.id, change)) }
+  fn make(change: LineChange) { document.make(:line(section, at, change)) }
 
   name = "{section.noun} {at + 1}"
   problem = document.letter.problem_at(:line(section, at))

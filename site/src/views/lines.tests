@@ -47,7 +47,7 @@ test "a pasted list becomes lines, mistakes and all" {
   tab = open_with("198.18.0.0/24", "198.18.0.0/24")
   tab.click("Add a block")
   tab.paste("Block 2", "192.0.2.0/25 # Rack #1\r\n\n\t192.0.2.128/25\tSouth\n203.0.113.1/24\n")
-  expect tab.count(css(".line-held")) == 4 and is_stamped(tab)
+  expect tab.count(css(".line-held")) == 4 and is_stamped(tab) and tab.is_focused("Block 2")
   expect tab.value("Note on block 2") == "Rack #1" and tab.value("Note on block 3") == "South"
   expect tab.value("Block 4") == "203.0.113.1/24"
   expect printed_prefixes(tab) == ["192.0.2.0/24"]
