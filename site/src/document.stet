@@ -3,12 +3,13 @@ import locale
 import storage
 import time
 import extra/undo { History }
+import ./rules/caution
 import ./rules/change { Change, apply, continues }
 import ./rules/form { Form }
 import ./rules/letter { Letter }
 import ./rules/samples { Sample }
 
-pub var opened_on = today()
+var opened_on = today()
 pub var history = History<Form>.new()
 var last_change: Change? = none
 
@@ -16,6 +17,8 @@ live saved =
   storage.slot("letter", Sample.valley.form(@opened_on), on.outside_change: forget_history())
 
 pub live letter = Letter(@saved.value)
+pub live cautions = caution.cautions(@letter, @opened_on)
+pub live is_unreadable = @saved.is_unreadable
 
 pub fn make(change: Change) {
   before = copy @saved.value

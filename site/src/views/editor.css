@@ -12,3 +12,5 @@ header button:hover { background: var(--primary-text) }
 .field input, select { width: 100%; min-width: 0 }
 textarea { min-height: 0 }
 small { display: block; margin-top: 0.2rem }
+
+.caution { display: flex; flex-direction: column; gap: 0.4rem; align-items: start; margin-top: 0.6rem; overflow-wrap: anywhere }

@@ -1,6 +1,7 @@
 // The fields that fill in the letter.
 import ../document
 import ../rules/amount { amount }
+import ../rules/caution { Caution }
 import ../rules/form { Field }
 import ../rules/prefix { Family, everything }
 import ../rules/wording { Clause }
@@ -10,6 +11,11 @@ pub view Editor() {
   form = document.letter.form
 
   <div class="editor">
+    if document.is_unreadable {
+      <p class="alert warning caution">
+        "Your saved letter couldn't be read, so this is a sample."
+      </p>
+    }
     <Group title="Blocks held" clauses={[:held]}><Lines section={:held}/></Group>
     <Group title="Ranges withheld" clauses={[:withheld]}><Lines section={:withheld}/></Group>
     <Group title="Smallest pieces" clauses={[:smallest]}>
@@ -56,7 +62,19 @@ view Group(title: Str, clauses: [Clause], children: view()) {
       }
     </header>
     children()
+    for at, found in document.cautions key at {
+      if clauses.has(found.clause) { <CautionNote at={at} found={found}/> }
+    }
   </section>
+}
+
+view CautionNote(at: Size, found: Caution) {
+  <div id="caution-{at}" class="alert warning caution" tabindex="-1">
+    <span>{found.message}</span>
+    if found.remedy is some(remedy) {
+      <button class="small" on.click={document.make(remedy.change)}>{remedy.label}</button>
+    }
+  </div>
 }
 
 view Lengths(family: Family) {

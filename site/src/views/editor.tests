@@ -1,4 +1,5 @@
 import test_tabs { css, open_tab }
+import ./helpers { open_with }
 
 with test_tabs
 
@@ -43,4 +44,22 @@ test "a stricter limit changes the wording, the schedule and the hatching togeth
   expect tab.texts(css("tr.too-small td.entry-prefix")) == ["198.18.4.0/24", "2001:db8:a0::/46"]
   expect tab.texts(css("#block-1 .too-small b")) == ["7.2"]
   expect tab.texts(css(".detail .too-small b")) == ["7.8"]
+}
+
+test "leftovers that are too small are pointed out, and she can allow them" {
+  tab = open_with("198.18.0.0/23", "198.18.1.0/26")
+  expect tab.is_visible("2 prefixes are smaller than /24, so 192 addresses can't be announced.")
+  expect tab.texts(css("td.entry-terms")) == ["/24 only", "no, too small", "no, too small"]
+  tab.click("1 caution")
+  expect tab.is_focused(css(".caution"))
+  tab.click("Allow IPv4 down to /26")
+  expect tab.value("Smallest in IPv4") == "26" and tab.count(css(".caution")) == 0
+  expect tab.texts(css("td.entry-terms")) == ["/24 to /26", "/26 only", "/25 to /26"]
+}
+
+test "she's told if the saved letter can't be read" {
+  tab = open_tab("/")
+  tab.store(:local, "letter", "not a letter")
+  tab.reload()
+  expect tab.has_text(css(".editor"), "Your saved letter couldn't be read")
 }

@@ -52,6 +52,11 @@ view Readiness() {
     } else {
       <span class="badge success">"Ready to sign"</span>
     }
+    if not document.cautions.is_empty() {
+      <button class="plain" data-tip="Go to the first" on.click={Window.focus("caution-0")}>
+        <span class="badge warning">{document.cautions.size.with_noun("caution", "cautions")}</span>
+      </button>
+    }
   </p>
 }
 

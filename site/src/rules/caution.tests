@@ -1,0 +1,22 @@
+import ./helpers { form_of }
+
+fn messages(held: [Str], withheld: [Str], day: Date = helpers.today) -> List<Text> {
+  cautions(Letter(form_of(held, withheld)), day).map(found => found.message)
+}
+
+expect messages(["198.18.0.0/23", "198.18.2.0/23"], ["198.18.0.0/22"]).is_empty()
+
+expect messages(["198.18.1.0/24", "198.18.0.0/22"], ["198.81.1.0/24", "198.18.3.0-198.18.4.0"]) == [
+  "198.18.0.0/22 overlaps 198.18.1.0/24. What they share counts once.",
+  "198.81.1.0/24 is outside your blocks, so it withholds nothing.",
+  "198.18.3.0 – 198.18.4.0 reaches beyond your blocks.",
+]
+
+expect messages(["2001:db8::/32"], ["2001:db8::/56"])
+  == ["8 prefixes are smaller than /48, so 65,280 × /64 can't be announced."]
+
+test "a letter runs out after its last day" {
+  expect messages([], [], day: Date { year: 2028, month: 1, day: 7 }).is_empty()
+  expect messages([], [], day: Date { year: 2028, month: 1, day: 8 })
+    == ["This letter ran out on 7 January 2028."]
+}
