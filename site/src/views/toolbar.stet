@@ -4,8 +4,11 @@ import widgets/menus
 import ../document
 import ../rules/letter { Problem }
 import ../rules/samples { Sample }
+import ./copy_dialog { CopyDialog }
 
 pub view Toolbar() {
+  var is_copying = false
+
   <header class="toolbar">
     <h1><Icon name={icons.ruler}/>"Route Authorization Letter"</h1>
     <Readiness/>
@@ -34,9 +37,13 @@ pub view Toolbar() {
           <menus.MenuItem on.click={document.start_from(sample)}>{sample.title}</menus.MenuItem>
         }
       </menus.Menu>
+      <button class="ghost" on.click={@is_copying = true}>"Copy as…"</button>
       <button class="primary" on.click={Window.print()}><Icon name={icons.printer}/>"Print"</button>
     </div>
   </header>
+  if @is_copying {
+    <CopyDialog letter={document.letter} on.close={@is_copying = false}/>
+  }
 }
 
 view Readiness() {

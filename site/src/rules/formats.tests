@@ -1,0 +1,32 @@
+import ./helpers { form_of }
+
+fn lines_of(format: Format) -> List<Text> {
+  text = written(Letter(form_of(["198.18.0.0/22"], ["198.18.3.0/25"])), format) else ""
+  text.lines().map(line => "{line}")
+}
+
+expect lines_of(:cisco) == [
+  "ip prefix-list LOA permit 198.18.0.0/23 le 24",
+  "ip prefix-list LOA permit 198.18.2.0/24",
+  "ip prefix-list LOA deny 0.0.0.0/0 le 32",
+  "ipv6 prefix-list LOA deny ::/0 le 128",
+]
+
+expect lines_of(:junos) == [
+  "set policy-options policy-statement LOA term ipv4 from route-filter 198.18.0.0/23 upto /24",
+  "set policy-options policy-statement LOA term ipv4 from route-filter 198.18.2.0/24 exact",
+  "set policy-options policy-statement LOA term ipv4 then accept",
+  "set policy-options policy-statement LOA then reject",
+]
+
+expect lines_of(:text).filter(line => line.starts_with("  ")) == [
+  "  5.1  198.18.0.0/22",
+  "  6.1  198.18.3.0/25",
+  "  7.1  198.18.0.0/23         may announce: /23 to /24",
+  "  7.2  198.18.2.0/24         may announce: /24 only",
+  "  7.3  198.18.3.128/25       may announce: no, too small",
+  "  IPv4: 1,024 addresses held, less 128 addresses withheld, leaves 896 addresses.",
+  "  Imogen Okafor",
+  "  Network Engineer",
+  "  noc@aldervalley.example",
+]
