@@ -13,3 +13,9 @@
 @media print {
   .side { display: none }
 }
+
+/* On a narrow screen the letter is below the editor, so these go between them. */
+.jumps { display: none }
+@media screen and (width < 60rem) {
+  .jumps { position: sticky; bottom: 0; z-index: 4; display: grid; grid-template-columns: 1fr 1fr; padding: 0.25rem; border-top: 1px solid var(--border); background: var(--card) }
+}

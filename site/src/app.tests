@@ -56,3 +56,26 @@ test "hatching that's too fine to read is drawn again, enlarged" {
   expect tab.texts(css(".detail .stretch b")) == ["7.8", "6.3", "7.9", "7.10"]
   expect tab.attribute(css(".detail polygon"), "points") == "62.5,0 75,0 95,10 5,10"
 }
+
+test "long names and long addresses fit the window" {
+  set_time_limit(120s)
+  tab = open_tab("/")
+  stem = "2001:db8:1111:2222:3333:4444:5555"
+  tab.paste("Holder", "W".repeat(90))
+  tab.type("Block 2", "")
+  tab.paste("Block 2", "{stem}:6600/120")
+  tab.type("Range 3", "")
+  tab.paste("Range 3", "{stem}:6601-{stem}:6605")
+  expect tab.is_visible("{stem}:6600/128")
+  for width in [360, 700, 1000, 1100] {
+    tab.resize(width, 800)
+    for part in ["html", ".editor", ".paper", ".schedule"] {
+      expect not tab.overflows_horizontally(css(part))
+    }
+  }
+}
+
+test "clicking and typing at random never breaks the page" {
+  set_time_limit(120s)
+  open_tab("/").run_random_steps(80)
+}

@@ -40,14 +40,14 @@ pub fn wording(letter: Letter, clause: Clause) -> Text {
         + "unless the Holder revokes it sooner in writing."
     :authority => "The Holder authorizes the Carrier to announce the prefixes in clause {Clause.prefixes.number} "
       + "to its peers, customers and upstream providers, with {origin_text(letter)} as their only origin."
-    :held => "The Holder declares that it holds these blocks. No route may include an address outside them."
+    :held => "The Holder declares that it holds these blocks. This letter permits no route with an address outside them."
     :withheld if form.withheld.all(line => line.is_unused()) => "No range is withheld."
     :withheld =>
       "No route may include an address in these ranges, even as part of a larger aggregate."
     :prefixes if letter.grant.prefixes.is_empty() =>
       "No address is both held and not withheld, so nothing may be announced."
     :prefixes => "These are exactly the blocks held, less the ranges withheld. "
-      + "Each may be announced whole or in pieces, within the limits of clause {Clause.smallest.number}."
+      + "Each may be announced whole or in pieces, subject to clause {Clause.smallest.number}."
     :smallest => "No route may be more specific than /{form.limits.ipv4} in IPv4 or /{form.limits.ipv6} in IPv6, "
       + "even if clause {Clause.prefixes.number} lists it."
     :signature => "I am authorized to sign this letter for the Holder."

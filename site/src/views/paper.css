@@ -72,10 +72,15 @@ h3 span { width: 1.45rem; color: white; background: var(--ink); font-size: 0.78r
 
 @keyframes stamp { from { scale: 1.8; opacity: 0 } }
 
+@media screen and (width < 60rem) {
+  .clause { scroll-margin-top: 8rem }
+}
+
 @media screen and (max-width: 34rem) {
   .boxes, .signature { grid-template-columns: 1fr }
 }
 
 @media print {
-  .clause:not(.clause-held, .clause-withheld, .clause-prefixes) { break-inside: avoid }
+  .paper { padding-top: 1.1rem }
+  .clause:not(.clause-held) { break-inside: avoid }
 }

@@ -2,16 +2,17 @@ figure { margin: 0 0 0.4rem; break-inside: avoid }
 .ruler { container-type: inline-size }
 .bar { position: relative; height: 2.3rem; margin-top: 0.15rem; border-block: 1.5px solid var(--ink); border-right: 1px solid var(--ink) }
 
+/* The stripes repeat every 4√2 pixels, which is 8 whole pixels across, so that they're all alike. */
 .permitted { background: var(--permitted-tint) }
-.withheld { color: var(--withheld-ink); background: repeating-linear-gradient(135deg, currentColor 0 1.5px, #fdf0ee 1.5px 5px) }
+.withheld { color: var(--withheld-ink); background: repeating-linear-gradient(135deg, currentColor 0.3px 1.8px, #fdf0ee 1.8px 5.957px) }
 .too-small {
   color: var(--too-small-ink);
   background:
-    repeating-linear-gradient(45deg, #c2922f 0 1px, #c2922f00 1px 6px),
-    repeating-linear-gradient(135deg, #c2922f 0 1px, #fff9e8 1px 6px);
+    repeating-linear-gradient(45deg, #c2922f 0.3px 1.1px, #c2922f00 1.1px 5.957px),
+    repeating-linear-gradient(135deg, #c2922f 0.3px 1.1px, #fff9e8 1.1px 5.957px);
 }
 
-.stretch { position: absolute; inset-block: 0; display: grid; place-content: center; min-height: 0; padding: 0; border-radius: 0; cursor: pointer; border-left: 1px solid var(--ink); container-type: inline-size }
+.stretch { position: absolute; inset-block: 0; display: grid; place-content: center start; min-height: 0; padding: 0; border-radius: 0; cursor: pointer; border-left: 1px solid var(--ink); container-type: inline-size }
 
 /* However thin it is, hatching stays in sight, on top of its neighbors. */
 .stretch.too-small { z-index: 1; min-width: 4px; border-color: currentColor }
@@ -21,7 +22,7 @@ figure { margin: 0 0 0.4rem; break-inside: avoid }
 .stretch b { display: block; font-size: 0.72rem; font-weight: 700 }
 .stretch:not(.permitted) span { background: white }
 @container (min-width: 1.15rem) { .stretch span { display: block } .stretch b { font-size: 0.58rem } }
-@container (min-width: 2rem) { .stretch b { font-size: 0.72rem } }
+@container (min-width: 2rem) { .stretch span { margin-left: 3px; text-align: left } .stretch b { font-size: 0.72rem } }
 
 .stretch:hover { filter: brightness(0.94) }
 .marker { position: absolute; inset-block: -5px; z-index: 2; min-width: 6px; border: 2px solid var(--ink); border-radius: 3px; background: #ffd83d22; box-shadow: 0 0 0 2px #ffd83d; pointer-events: none }
@@ -39,9 +40,14 @@ figure { margin: 0 0 0.4rem; break-inside: avoid }
   .quarter:nth-child(odd) span { flex: none; width: 200% }
   .quarter:only-child span { width: 100% }
   .quarter:nth-child(even) span { display: none }
+  .quarter:nth-child(even) i:first-child { height: 8px }
 }
 
 .detail svg { display: block; width: 100%; height: 1.6rem }
+
+/* A later fan isn't under the block's ruler, so it starts from a line that stands for the block. */
+.detail + .detail svg { margin-top: 0.4rem; border-top: 3px solid #a5a49d }
+
 .detail polygon { fill: #f0efe9; stroke: #a5a49d; vector-effect: non-scaling-stroke }
 .detail .ruler { margin-inline: 5% }
 .detail .bar { margin: 0 }

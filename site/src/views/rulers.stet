@@ -69,7 +69,11 @@ view StretchBox(stretch: Stretch, area: Prefix) {
     style.width="{spot.width.round_to(3)}%"
     data-tip="{number} · {prefix_text(stretch.route)} · {shading.meaning}"
   >
-    <span><b>{number}</b>" /{stretch.route.length()}"</span>
+    <span>
+      <b>{number}</b>
+      if stretch.route != stretch.part { " part of" }
+      " /{stretch.route.length()}"
+    </span>
   </button>
 }
 

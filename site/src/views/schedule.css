@@ -1,5 +1,7 @@
 .schedule { margin-bottom: 0.4rem; overflow: visible; border: 0; border-radius: 0; background: none; box-shadow: none }
-.schedule :global(table) { table-layout: auto }
+
+/* The part makes itself wide enough to scroll sideways, which a sheet of paper can't do. */
+.schedule :global(table) { min-width: 0 !important; table-layout: auto }
 .schedule :global(:is(th, td)) { position: static; height: auto; padding: 0.2rem 0.7rem 0.2rem 0; background: none; vertical-align: baseline }
 .schedule :global(:is(th, td):last-child) { padding-right: 0 }
 .schedule :global(th) { border-bottom: 1px solid var(--ink); color: var(--faint-ink); font: 700 0.62rem var(--font-sans); letter-spacing: 0.06em; text-transform: uppercase }
@@ -8,4 +10,11 @@
 .schedule :global(td.entry-prefix) { color: var(--typed-ink); font-size: 0.85rem; font-weight: 700 }
 .schedule :global(td.entry-span) { color: var(--faint-ink); font: 0.72rem var(--font-sans) }
 .schedule :global(.too-small td:is(.entry-prefix, .entry-terms)) { color: var(--too-small-ink) }
+.schedule :global(.long td.entry-prefix) { white-space: normal }
 .total { margin: 0; font-size: 0.85rem; font-style: italic }
+
+/* A narrow sheet has room for the prefix and its terms, from which the other columns follow. */
+@media screen and (max-width: 40rem), screen and (60rem <= width < 68rem) {
+  .schedule :global(:is(th, td):is(:nth-child(3), :nth-child(4))) { display: none }
+  .schedule :global(td.entry-prefix) { white-space: normal }
+}

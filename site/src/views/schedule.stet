@@ -17,7 +17,7 @@ pub view Schedule(grant: Grant) {
   live table = data_table.table(@rows, entry => entry.number, @columns, is_paged: false)
 
   if not @rows.is_empty() {
-    <data_table.Table table={@table} label="Prefixes covered" class="schedule">
+    <data_table.Table table={@table} label="Prefixes covered" class="schedule" cards={false}>
       // The table would only draw the rows that are in view, but a letter needs them all.
       view body() {
         for at in 0..@rows.size {
@@ -27,6 +27,7 @@ pub view Schedule(grant: Grant) {
             index={at}
             row={row}
             class.cited={probe.cites(row.record.number)}
+            class.long={row.record.prefix.size > 24}
             class.too-small={row.record.is_too_small}
           />
         }

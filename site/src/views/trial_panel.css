@@ -15,7 +15,13 @@ strong, strong button { color: var(--tone); font-weight: 700 }
 strong button { margin-right: 0.3rem; text-decoration: underline }
 blockquote { margin: 0; padding: 0; border: 0; color: #b5c2cc; font: italic 0.92rem/1.3 var(--serif) }
 
+/* Where the whole page scrolls, the fields slide away and the answer stays in sight. */
+@media (width < 60rem) {
+  .trial { position: sticky; top: -4.2rem }
+}
+
 @media (max-width: 34rem) {
+  .trial { top: -8rem }
   .fields { grid-template-columns: repeat(2, minmax(0, 1fr)) }
   .fields > :first-child { grid-column: 1 / -1 }
 }
