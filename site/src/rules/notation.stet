@@ -1,6 +1,7 @@
 // Reads and writes prefixes as engineers do. Reading never guesses: text either says exactly one
 // thing, or is refused with the reason.
 import addr { Addr }
+import unicode
 import ./prefix { Address, Family, Prefix }
 import ./range { Range }
 
@@ -18,13 +19,13 @@ pub type Mistake =
 pub fn read_prefix(text: Str) -> Prefix fails Mistake {
   // The prefix starts at the very address that was typed, and has the very length.
   claim if succeeds {
-    addr.parsed_cidr(text.trim()) is some((start, length))
+    addr.parsed_cidr(unicode.trim(text)) is some((start, length))
       and result.first() == from_addr(start)
       and result.length() == length
   }
 
   if text.is_blank() { fail :blank }
-  (front, back) = text.trim().cut('/')
+  (front, back) = unicode.trim(text).cut('/')
   start = read_address(front)
   digits = back else fail :no_length(start.family)
   around = start.widened(read_length(digits, start.family))
@@ -39,7 +40,7 @@ pub fn read_range(text: Str) -> Range fails Mistake {
     return Range { first: whole.first(), last: whole.last() }
   }
 
-  (first, last) = (read_address(front.trim()), read_address(back.trim()))
+  (first, last) = (read_address(unicode.trim(front)), read_address(unicode.trim(back)))
   if first.family != last.family { fail :mixed_families }
   if last.bits < first.bits { fail :backward(first, last) }
   Range { first, last }

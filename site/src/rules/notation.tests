@@ -38,3 +38,7 @@ expect read_range("192.0.2.20 - 192.0.2.10") fails :backward(_, _)
 expect read_range("192.0.2.0 - 2001:db8::") fails :mixed_families
 expect read_range("192.0.2.10-20") fails :bad_address("20")
 expect read_range("192.0.2.64/25") fails :misaligned(_, _)
+
+// Text that's copied from an email often has no-break spaces around it.
+expect range_text(read_range("192.0.2.0/24\u{a0}")) == "192.0.2.0/24"
+expect range_text(read_range("192.0.2.0\u{a0}-\u{a0}192.0.2.255")) == "192.0.2.0/24"
