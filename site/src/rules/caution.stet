@@ -17,6 +17,10 @@ pub fn cautions(letter: Letter, today: Date) -> List<Caution> {
   grant = letter.grant
   var found = overlapping_blocks(grant) + stray_ranges(grant)
   found.append(Family.all.filter_map(family => stranded_pieces(grant, family)))
+  if grant.prefixes.is_empty() and not grant.held.is_empty() {
+    found.push(Caution { clause: :withheld, message: "Everything that you hold is withheld." })
+  }
+
   if not letter.form.is_open_ended and Date.parse(letter.form.ends) is some(last) and last < today {
     found.push(Caution {
       clause: :term,

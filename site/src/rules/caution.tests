@@ -4,7 +4,10 @@ fn messages(held: [Str], withheld: [Str], day: Date = helpers.today) -> List<Tex
   cautions(Letter(form_of(held, withheld)), day).map(found => found.message)
 }
 
-expect messages(["198.18.0.0/23", "198.18.2.0/23"], ["198.18.0.0/22"]).is_empty()
+expect messages(["198.18.0.0/23", "198.18.2.0/23"], ["198.18.0.0/22"])
+  == ["Everything that you hold is withheld."]
+
+expect messages(["198.18.0.0/22"], ["198.18.1.0/24"]).is_empty()
 
 expect messages(["198.18.1.0/24", "198.18.0.0/22"], ["198.81.1.0/24", "198.18.3.0-198.18.4.0"]) == [
   "198.18.0.0/22 overlaps 198.18.1.0/24. What they share counts once.",
