@@ -8,7 +8,15 @@
   print-color-adjust: exact;
 }
 
-header { display: flex; flex-wrap: wrap; gap: 0.5rem 1rem; align-items: end; justify-content: space-between; margin-bottom: 0.9rem }
+header {
+  display: flex;
+  flex-wrap: wrap;
+  gap: 0.5rem 1rem;
+  align-items: end;
+  justify-content: space-between;
+  margin-bottom: 0.9rem;
+}
+
 h2 { margin: 0; font: 700 1.75rem/1.1 var(--serif); letter-spacing: -0.01em }
 hgroup p { margin: 0; color: var(--faint-ink); font-size: 1rem; font-style: italic }
 dl, dd { margin: 0 }
@@ -19,16 +27,58 @@ header dl { display: block; max-width: 17rem }
 header dl div { display: grid; grid-template-columns: 5.4rem auto; align-items: baseline }
 
 /* Each box draws its right and bottom edges, so neighbors share a line. */
-.boxes { display: grid; grid-template-columns: 1fr 1fr; border: solid var(--ink); border-width: 2px 1px 1px 2px }
-.clause { grid-column: 1 / -1; min-width: 0; padding: 0 0.8rem 0.65rem; border: solid var(--ink); border-width: 0 1px 1px 0 }
+.boxes {
+  display: grid;
+  grid-template-columns: 1fr 1fr;
+  border: solid var(--ink);
+  border-width: 2px 1px 1px 2px;
+}
+
+.clause {
+  grid-column: 1 / -1;
+  min-width: 0;
+  padding: 0 0.8rem 0.65rem;
+  border: solid var(--ink);
+  border-width: 0 1px 1px 0;
+}
+
 .clause-holder, .clause-carrier, .clause-term, .clause-authority { grid-column: auto }
-h3 { display: flex; gap: 0.55rem; align-items: center; margin: 0 0 0.3rem -0.8rem; break-after: avoid }
-h3 span { width: 1.45rem; color: white; background: var(--ink); font-size: 0.78rem; line-height: 1.45rem; letter-spacing: 0; text-align: center }
+
+h3 {
+  display: flex;
+  gap: 0.55rem;
+  align-items: center;
+  margin: 0 0 0.3rem -0.8rem;
+  break-after: avoid;
+}
+
+h3 span {
+  width: 1.45rem;
+  color: white;
+  background: var(--ink);
+  font-size: 0.78rem;
+  line-height: 1.45rem;
+  letter-spacing: 0;
+  text-align: center;
+}
+
 .wording { margin: 0; white-space: pre-line }
 .wording:not(:last-child) { margin-bottom: 0.4rem; break-after: avoid }
-:is(.clause-holder, .clause-carrier) .wording { color: var(--typed-ink); font: 0.82rem/1.35 var(--mono) }
+
+:is(.clause-holder, .clause-carrier) .wording {
+  color: var(--typed-ink);
+  font: 0.82rem/1.35 var(--mono);
+}
+
 :is(.clause-holder, .clause-carrier) .wording::first-line { font-size: 0.92rem; font-weight: 700 }
-.unread { margin: 0 0 0.3rem; padding-left: 0.5rem; border-left: 3px solid; color: var(--withheld-ink); font: 0.78rem/1.5 var(--mono) }
+
+.unread {
+  margin: 0 0 0.3rem;
+  padding-left: 0.5rem;
+  border-left: 3px solid;
+  color: var(--withheld-ink);
+  font: 0.78rem/1.5 var(--mono);
+}
 
 .signature { display: grid; grid-template-columns: 1fr 1fr; gap: 0.6rem 1.5rem }
 .signature div { display: flex; flex-direction: column-reverse }

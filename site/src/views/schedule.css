@@ -1,10 +1,33 @@
-.schedule { margin-bottom: 0.4rem; overflow: visible; border: 0; border-radius: 0; background: none; box-shadow: none }
+.schedule {
+  margin-bottom: 0.4rem;
+  overflow: visible;
+  border: 0;
+  border-radius: 0;
+  background: none;
+  box-shadow: none;
+}
 
 /* The part makes itself wide enough to scroll sideways, which a sheet of paper can't do. */
 .schedule :global(table) { min-width: 0 !important; table-layout: auto }
-.schedule :global(:is(th, td)) { position: static; height: auto; padding: 0.2rem 0.7rem 0.2rem 0; background: none; vertical-align: baseline }
+
+.schedule :global(:is(th, td)) {
+  position: static;
+  height: auto;
+  padding: 0.2rem 0.7rem 0.2rem 0;
+  background: none;
+  vertical-align: baseline;
+}
+
 .schedule :global(:is(th, td):last-child) { padding-right: 0 }
-.schedule :global(th) { border-bottom: 1px solid var(--ink); color: var(--faint-ink); font: 700 0.62rem var(--font-sans); letter-spacing: 0.06em; text-transform: uppercase }
+
+.schedule :global(th) {
+  border-bottom: 1px solid var(--ink);
+  color: var(--faint-ink);
+  font: 700 0.62rem var(--font-sans);
+  letter-spacing: 0.06em;
+  text-transform: uppercase;
+}
+
 .schedule :global(td) { border-bottom: 1px solid var(--hairline); font: 0.75rem/1.35 var(--mono) }
 .schedule :global(td.entry-number) { font: 700 0.75rem var(--font-sans) }
 .schedule :global(td.entry-prefix) { color: var(--typed-ink); font-size: 0.85rem; font-weight: 700 }
