@@ -79,3 +79,13 @@ test "clicking and typing at random never breaks the page" {
   set_time_limit(120s)
   open_tab("/").run_random_steps(80)
 }
+
+test "two blocks that make one prefix each say that they're part of it" {
+  tab = open_tab("/")
+  tab.click("Start from")
+  tab.click("An island co-op with an awkward range")
+  expect tab.texts(css("#block-2 .stretch, #block-3 .stretch"))
+    == ["7.7 part of /22", "7.7 part of /22"]
+  expect tab.texts(css(".legend li"))
+    == ["May be announced (clause 7)", "Withheld (clause 6)", "Too small to announce (clause 8)"]
+}

@@ -30,3 +30,17 @@ expect lines_of(:text).filter(line => line.starts_with("  ")) == [
   "  Network Engineer",
   "  noc@aldervalley.example",
 ]
+
+test "the plain text has every clause's wording under its heading" {
+  letter = Letter(form_of(["198.18.0.0/22"], []))
+  text = plain_text(letter)
+  for clause in Clause.all {
+    expect text.contains("{clause.title.upper_ascii()}\n{wording(letter, clause)}")
+  }
+}
+
+test "an IPv6 filter has the IPv6 limit" {
+  grant = helpers.grant_of("2001:db8::/32", "")
+  expect cisco_list(grant, :ipv6)[0] == "ipv6 prefix-list LOA permit 2001:db8::/32 le 48"
+  expect junos_term(grant, :ipv6)[0] == "term ipv6 from route-filter 2001:db8::/32 upto /48"
+}

@@ -48,3 +48,6 @@ test "a letter that runs until it's revoked still has a first day" {
   expect decided(Trial { ..trial, day: "9999-12-31" }, sample: :island).starts_with("7.1:")
   expect decided(Trial { ..trial, day: "2027-01-07" }, sample: :island).starts_with("3:")
 }
+
+expect judge_route(helpers.grant_of("198.18.0.0/20", ""), read_prefix("198.18.0.0/19")).reason
+  == "198.18.0.0/19 reaches beyond the blocks held."

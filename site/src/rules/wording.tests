@@ -35,3 +35,16 @@ test "the term and the origin follow the form" {
     == "This letter is in force from 8 January 2027 until the Holder revokes it in writing."
   expect wording(letter, :authority).ends_with("with AS64505 as their only origin.")
 }
+
+test "an IPv6 entry is measured in its own units, against its own limit" {
+  expect entries(grant_of("2001:db8::/44", "")) == [
+    Entry {
+      number: "7.1",
+      prefix: "2001:db8::/44",
+      span: "2001:db8:: – 2001:db8:f:ffff:ffff:ffff:ffff:ffff",
+      amount: "16 × /48",
+      terms: "/44 to /48",
+      is_too_small: false,
+    },
+  ]
+}

@@ -17,6 +17,7 @@ test "a misaligned block stays as typed, and a draft, until she picks a fix" {
   tab.focus("Holder")
   expect tab.value("Block 1") == "198.18.6.0/22" and is_stamped(tab)
   expect tab.is_visible("A /22 can't start at 198.18.6.0.")
+  expect tab.has_text(css("#clause-5 .unread"), "“198.18.6.0/22” can't be used as written")
   expect printed_prefixes(tab).is_empty() and tab.count(css(".ruler")) == 0
   tab.click("Use 198.18.6.0/23")
   expect printed_prefixes(tab) == ["198.18.6.0/24"] and not is_stamped(tab)
