@@ -6,11 +6,13 @@ proof fn no_list_is_shorter(held: [Prefix], withheld: [Prefix], ours: [Prefix], 
   require is_exact(held, withheld, rival)
   claim ours.size <= rival.size
 
-  // Each of the rival's prefixes lies inside one of ours, so it can't serve for two of them.
-  prove every piece in rival { covers(ours, piece) } by { prove is_all_left(held, withheld, piece) }
+  // The rival needs a prefix for the first address of each of ours.
   prove every piece in ours { covers(rival, piece.first()) } by {
     prove covers(ours, piece.first())
   }
+
+  // Each of the rival's prefixes lies inside one of ours, so it can't serve for two of them.
+  prove every piece in rival { covers(ours, piece) }
 
   prove every later in 0..ours.size {
     every earlier in 0..later {
@@ -35,8 +37,4 @@ spec fn place_of(prefixes: [Prefix], address: Address) -> Int {
 proof fn spans_only_one(ours: [Prefix], piece: Prefix, earlier: Int, later: Int) {
   require are_apart(ours), covers(ours, piece), 0 <= earlier < later < ours.size
   claim not (piece.contains(ours[earlier].first()) and piece.contains(ours[later].first()))
-
-  outer = ours.find_where(prefix => prefix.contains(piece)) else return
-  prove if piece.contains(ours[earlier].first()) { ours[outer].overlaps(ours[earlier]) }
-  prove if piece.contains(ours[later].first()) { ours[outer].overlaps(ours[later]) }
 }

@@ -2,7 +2,7 @@
 // is why they agree.
 import ./prefix { Address, Family, Prefix, covers, touches }
 import ./range { Range }
-import ./remainder { are_apart, is_all_left, is_exact, is_unbroken, remainder }
+import ./remainder { are_apart, remainder }
 
 pub type Ipv4Length = Int where 0 <= it <= 32
 pub type Ipv6Length = Int where 0 <= it <= 128
@@ -69,14 +69,6 @@ pub fn Grant.new(held: [Prefix], withheld: [Range], limits: Limits) -> Grant {
   gone = joined(withheld_pieces)
   prove every address: Address {
     covers(gone, address) == any range in withheld { range.has(address) }
-  }
-
-  prove every rival: List<Prefix> {
-    lists_exactly(held, withheld, rival) == is_exact(held, gone, rival)
-  }
-
-  prove every piece: Prefix {
-    is_all_granted(held, withheld, piece) == is_all_left(held, gone, piece)
   }
 
   Grant { held, withheld, limits, withheld_pieces, prefixes: remainder(held, gone) }

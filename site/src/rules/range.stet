@@ -42,11 +42,6 @@ fn beyond(edge: Address, is_upward: Bool) -> List<Prefix> {
 
   var found = List<Prefix>()
   for at, bit in edge.bits {
-    invariant every address: Address {
-      covers(found, address)
-        == any i in 0..at { parts_at(edge, address, i) and edge.bits[i] != is_upward }
-    }
-
     if bit != is_upward { found.push(branch(edge, at)) }
   }
 

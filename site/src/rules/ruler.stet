@@ -34,9 +34,6 @@ pub fn stretches(grant: Grant, area: Prefix) -> List<Stretch> {
 
   if as_one_stretch(grant, area) is some(stretch) { return [stretch] }
   (lower, upper) = (area.half(false), area.half(true))
-  prove every address: Address {
-    area.contains(address) == (lower.contains(address) or upper.contains(address))
-  }
 
   stretches(grant, lower) + stretches(grant, upper)
 }
