@@ -11,7 +11,7 @@ test "the first screen is a finished letter" {
     == ["Longwater Transit AS64510 900 Cable Street Port Meridian"]
   expect tab.texts(css(".item")) == [
     "5.1 198.18.0.0/20 Subscribers 4,096 addresses",
-    "5.2 2001:db8::/40 Subscribers and core 256 × /48",
+    "5.2 2001:db8::/40 Whole network 256 × /48",
     "6.1 198.18.5.0/24 County hospital 256 addresses",
     "6.2 198.18.12.0/23 School district 512 addresses",
     "6.3 2001:db8:a4::/46 County hospital 4 × /48",

@@ -40,7 +40,7 @@ fn valley(today: Date) -> Form {
     reference: "AVF-LOA-017",
     held: [
       Line { text: "198.18.0.0/20", note: "Subscribers" },
-      Line { text: "2001:db8::/40", note: "Subscribers and core" },
+      Line { text: "2001:db8::/40", note: "Whole network" },
     ],
     withheld: [
       Line { text: "198.18.5.0/24", note: "County hospital" },
