@@ -59,3 +59,31 @@ test "pasting a list over a range keeps that range withheld" {
   tab.paste("Range 1", "198.18.1.0/24\n198.18.2.0/24")
   expect printed_prefixes(tab) == ["198.18.3.0/24"]
 }
+
+test "one pasted row keeps its note, and one Undo takes it back" {
+  tab = open_with("198.18.0.0/20", "")
+  tab.type("Note on range 1", "")
+  tab.paste("Range 1", each("198.18.1.0/24\tAcme\n", "198.18.1.0/24 # Acme"))
+  expect tab.value("Range 1") == "198.18.1.0/24" and tab.value("Note on range 1") == "Acme"
+  expect tab.count(css(".line-withheld")) == 1 and tab.is_visible("Ready to sign")
+  expect printed_prefixes(tab)
+    == ["198.18.0.0/24", "198.18.2.0/23", "198.18.4.0/22", "198.18.8.0/21"]
+  tab.click("Undo")
+  expect tab.value("Range 1") == "" and tab.value("Note on range 1") == ""
+  expect printed_prefixes(tab) == ["198.18.0.0/20"]
+}
+
+test "a misaligned block that's pasted with a note isn't corrected" {
+  tab = open_with("198.18.0.0/20", "198.18.1.0/24")
+  tab.click("Add a block")
+  tab.paste("Block 2", "198.18.34.0/22 # Bought")
+  expect tab.value("Block 2") == "198.18.34.0/22" and tab.value("Note on block 2") == "Bought"
+  expect tab.is_visible("A /22 can't start at 198.18.34.0.") and is_stamped(tab)
+}
+
+test "one row with no note is pasted at the cursor" {
+  tab = open_with("198.18.0.0", "198.18.1.0/24")
+  tab.press_in("Block 1", "end")
+  tab.paste("Block 1", "/20")
+  expect tab.value("Block 1") == "198.18.0.0/20" and tab.count(css(".line-held")) == 1
+}
