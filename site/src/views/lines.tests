@@ -1,4 +1,5 @@
-import test_tabs { css, open_tab }
+import test_tabs { BrowserTab, css, open_tab }
+import ../rules/form { Line, Section }
 import ./helpers { is_stamped, open_with, printed_prefixes }
 
 with test_tabs
@@ -86,4 +87,67 @@ test "one row with no note is pasted at the cursor" {
   tab.press_in("Block 1", "end")
   tab.paste("Block 1", "/20")
   expect tab.value("Block 1") == "198.18.0.0/20" and tab.count(css(".line-held")) == 1
+}
+
+// The parts of a pasted row. Most of these addresses invite a correction.
+table Addresses | text: Str {
+  prefix        | "198.18.1.0/24"
+  range         | "198.18.1.7 - 198.18.1.9"
+  misaligned    | "198.18.34.0/22"
+  no_length     | "198.18.1.0"
+  unusual       | "2001:0DB8:0::/48"
+  unreadable    | "next door"
+}
+
+table Mark     | text: Str {
+  tab          | "\t"
+  hash         | "#"
+  spaced_hash  | " # "
+  empty_column | "\t\t"
+}
+
+table Note   | text: Str {
+  word       | "Acme"
+  with_marks | "Rack #1\tsouth"
+  prefix     | "192.0.2.0/24"
+  accented   | "Café"
+}
+
+table Margin  | text: Str {
+  nothing     | ""
+  space       | " "
+  tab         | "\t"
+  line_end    | "\n"
+  blank_lines | "\r\n \r\n"
+}
+
+data Row { before: Margin, addresses: Addresses, mark: Mark, note: Note, after: Margin }
+
+fn Row.text(self) -> Text {
+  "{@before.text}{@addresses.text}{@mark.text}{@note.text}{@after.text}"
+}
+
+fn shown_lines(tab: BrowserTab, section: Section) -> List<Line> {
+  List.filled_by(tab.count(css(".line-{section.name}")), at => {
+    name = "{section.noun} {at + 1}"
+    Line { text: tab.value(name), note: tab.value("Note on {name.lower_ascii()}") }
+  })
+}
+
+type Rows = List<Row> where 1 <= it.size <= 3
+
+test "each row with a note becomes its own line, alone or in a list" (
+  rows: Rows,
+  section: Section,
+  is_into_empty: Bool,
+) {
+  tab = open_tab("/")
+  kept = shown_lines(tab, section)
+  if is_into_empty { tab.click(css("#add-{section.name}")) }
+  number = if is_into_empty { kept.size + 1 } else { 1 }
+  tab.paste("{section.noun} {number}", rows.map(row => row.text()).join("\n"))
+
+  pasted = rows.map(row => Line { text: row.addresses.text, note: row.note.text })
+  expect shown_lines(tab, section)
+    == if is_into_empty { kept + pasted } else { kept[..1] + pasted + kept[1..] }
 }
