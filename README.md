@@ -17,6 +17,8 @@ server, and keeps one letter in the browser's storage.
 - Edit the sample, or choose another under **Start from**. **Undo** takes back any change.
 - A block is a prefix, such as `198.18.0.0/20`. A withheld range is a prefix, or any
   `first - last`. You can paste a list of either, one to a row, with a note after a `#` or a tab.
+  The rows fill an empty line, or go below one that's in use. One row with a note is taken in the
+  same way, and one row with no note is pasted at the cursor.
 - **Try an announcement** by typing a prefix or clicking a ruler. The clause that decides it is
   quoted and highlighted. Its origin and its day are checked too, if you fill them in.
 - **Print** the letter, or use **Copy as…** for plain text, or a Cisco IOS or Junos prefix filter.

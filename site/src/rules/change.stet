@@ -38,22 +38,30 @@ fn change_line(edit lines: List<Line>, at: Size, change: LineChange) {
   }
 }
 
-// Each pasted row becomes a line, with whatever follows a # or a tab as its note. They take the
-// place of the line at `at` only if that's unused.
+// The pasted lines take the place of the line at `at` only if that's unused.
 fn paste_after(edit lines: List<Line>, at: Size, text: Str) {
-  for count, row in pasted_rows(text) {
-    split = row.find_in(note_marks) else row.size
-    note = if split < row.size { row[split + 1..] } else { "" }
-    lines.insert(at + count + 1, Line { text: row[..split].trim(), note: note.trim() })
-  }
-
+  for count, line in pasted_lines(text) { lines.insert(at + count + 1, line) }
   if lines[at].is_unused() { _ = lines.remove(at) }
+}
+
+// Whether pasted text becomes lines of its own. One row with no note doesn't, since it may be just
+// part of an address, which belongs at the cursor.
+pub fn is_whole_lines(text: Str) -> Bool {
+  lines = pasted_lines(text)
+  lines.size > 1 or lines.any(line => not line.note.is_blank())
+}
+
+// A lone CR ends a row too, or the rows after it would vanish into a note.
+fn pasted_lines(text: Str) -> List<Line> {
+  text.replace("\r", "\n").lines().filter(row => not row.is_blank()).map(row => line_of(row.trim()))
 }
 
 const note_marks = ascii_set("#\t")
 
-pub fn pasted_rows(text: Str) -> List<Text> {
-  text.lines().filter(row => not row.is_blank()).map(row => "{row.trim()}")
+// Whatever follows a row's first # or tab is its note.
+fn line_of(row: Str) -> Line {
+  split = row.find_in(note_marks) else return Line { text: row }
+  Line { text: row[..split].trim(), note: row[split + 1..].trim() }
 }
 
 // Whether `next` is more typing in the same place, so that one Undo should take back both.

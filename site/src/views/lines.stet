@@ -1,7 +1,7 @@
 // The editable list of blocks held, or of ranges withheld.
 import icons { Icon }
 import ../document
-import ../rules/change { LineChange, pasted_rows }
+import ../rules/change { LineChange, is_whole_lines }
 import ../rules/form { Line, Section }
 import ./complaint { Complaint }
 
@@ -52,7 +52,7 @@ view LineRow(section: Section, at: Size, line: Line) {
       value={line.text}
       on.input={make(:text(value))}
       on.paste={
-        if pasted_rows(event.text).size < 2 { return }
+        if not is_whole_lines(event.text) { return }
         event.prevent_default()
         make(:paste(event.text))
       }

@@ -89,6 +89,12 @@ test "one row with no note is pasted at the cursor" {
   expect tab.value("Block 1") == "198.18.0.0/20" and tab.count(css(".line-held")) == 1
 }
 
+test "rows that end in a lone CR don't vanish into the first one's note" {
+  tab = open_with("198.18.0.0/22", "198.18.0.0/24")
+  tab.paste("Range 1", "198.18.1.0/24\tAcme\r198.18.2.0/24\tBolt\r")
+  expect printed_prefixes(tab) == ["198.18.3.0/24"] and tab.value("Note on range 2") == "Acme"
+}
+
 // The parts of a pasted row. Most of these addresses invite a correction.
 table Addresses | text: Str {
   prefix        | "198.18.1.0/24"
