@@ -1,4 +1,6 @@
-import test_tabs { BrowserTab, css, open_tab }
+import json
+import test_tabs { BrowserTab, css, open_blank_tab, open_tab }
+import ../rules/form { Form }
 
 // Opens the first sample, cut down to one block and one range.
 pub fn open_with(block: Str, range: Str) -> BrowserTab {
@@ -6,6 +8,14 @@ pub fn open_with(block: Str, range: Str) -> BrowserTab {
   for name in ["block 2", "range 3", "range 2"] { tab.click("Remove {name}") }
   tab.type("Block 1", block)
   tab.type("Range 1", range)
+  tab
+}
+
+// Opens the page with this form already saved, which is much quicker than typing it.
+pub fn open_saved(form: Form) -> BrowserTab {
+  tab = open_blank_tab()
+  tab.store(:local, "letter", json.encode(form))
+  tab.visit("/")
   tab
 }
 

@@ -1,6 +1,6 @@
 import test_tabs { BrowserTab, css, open_tab }
-import ../rules/form { Line, Section }
-import ./helpers { is_stamped, open_with, printed_prefixes }
+import ../rules/form { Form, Line, Section }
+import ./helpers { is_stamped, open_saved, open_with, printed_prefixes }
 
 with test_tabs
 
@@ -147,8 +147,8 @@ test "each row with a note becomes its own line, alone or in a list" (
   section: Section,
   is_into_empty: Bool,
 ) {
-  tab = open_tab("/")
-  kept = shown_lines(tab, section)
+  kept: List<Line> = [Line { text: "first", note: "North" }, Line { text: "second" }]
+  tab = open_saved(Form { held: kept, withheld: kept })
   if is_into_empty { tab.click(css("#add-{section.name}")) }
   number = if is_into_empty { kept.size + 1 } else { 1 }
   tab.paste("{section.noun} {number}", rows.map(row => row.text()).join("\n"))
