@@ -99,7 +99,7 @@ figure { margin: 0 0 0.4rem; break-inside: avoid }
 .quarter i:nth-child(5) { height: 7px }
 .quarter i:first-child { height: 1.1rem; margin-bottom: -0.7rem }
 
-.quarter span {
+.quarter > span {
   width: 100%;
   padding-inline: 4px;
   color: var(--faint-ink);
@@ -107,9 +107,9 @@ figure { margin: 0 0 0.4rem; break-inside: avoid }
 }
 
 @container (max-width: 30rem) {
-  .quarter:nth-child(odd) span { flex: none; width: 200% }
-  .quarter:only-child span { width: 100% }
-  .quarter:nth-child(even) span { display: none }
+  .quarter:nth-child(odd) > span { flex: none; width: 200% }
+  .quarter:only-child > span { width: 100% }
+  .quarter:nth-child(even) > span { display: none }
   .quarter:nth-child(even) i:first-child { height: 8px }
 }
 

@@ -6,6 +6,7 @@ import ../rules/notation { address_text, prefix_text }
 import ../rules/prefix { Prefix }
 import ../rules/ruler { Stretch, details, divisions, place, stretches }
 import ../rules/wording { Clause, held_items }
+import ./figures { Figures }
 import ./item { ItemLine }
 
 table Shading | class: Literal | meaning: Str            | clause: Clause {
@@ -93,7 +94,7 @@ view Scale(area: Prefix) {
     for at, quarter in divisions(area, 2) key at {
       <div class="quarter">
         for tick in 0..divisions(quarter, 3).size key tick { <i></i> }
-        <span>{address_text(quarter.first())}</span>
+        <span><Figures text={address_text(quarter.first())}/></span>
       </div>
     }
   </div>
@@ -108,7 +109,7 @@ view Detail(grant: Grant, block: Prefix, area: Prefix) {
       <polygon points="{spot.start},0 {spot.start + spot.width},0 95,10 5,10"/>
     </svg>
     <Ruler grant={grant} area={area}/>
-    <p>"{prefix_text(area)}, enlarged"</p>
+    <p><Figures text={prefix_text(area)}/>", enlarged"</p>
   </div>
 }
 

@@ -3,6 +3,7 @@ import extra/data_table { column }
 import ../probe
 import ../rules/grant { Grant }
 import ../rules/wording { entries, totals }
+import ./figures { Figures }
 
 pub view Schedule(grant: Grant) {
   live columns = [
@@ -20,20 +21,23 @@ pub view Schedule(grant: Grant) {
     <data_table.Table table={@table} label="Prefixes covered" class="schedule" cards={false}>
       // The table would only draw the rows that are in view, but a letter needs them all.
       view body() {
-        for at in 0..@rows.size {
+        // A row is known by its prefix, so renumbering it doesn't redraw its other cells.
+        for at, entry in @rows key entry.prefix {
           row = @table.row_at(at) else continue
           <data_table.TableRow
             table={@table}
             index={at}
             row={row}
-            class.cited={probe.cites(row.record.number)}
-            class.long={row.record.prefix.size > 24}
-            class.too-small={row.record.is_too_small}
-          />
+            class.cited={probe.cites(entry.number)}
+            class.long={entry.prefix.size > 24}
+            class.too-small={entry.is_too_small}
+          >
+            view cell(record, field) { <Figures text={@table.cell_text(record, field)}/> }
+          </data_table.TableRow>
         }
       }
     </data_table.Table>
   }
 
-  for total in totals(grant) { <p class="total">{total}</p> }
+  for total in totals(grant) { <p class="total"><Figures text={total}/></p> }
 }
