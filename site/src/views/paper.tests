@@ -5,12 +5,18 @@ import ./helpers { open_saved, printed_prefixes }
 
 with test_tabs
 
-// A sheet's width is that inside its margins.
-table Medium | width: Int | is_paper: Bool {
-  a4         | 687        | true
-  us_letter  | 710        | true
-  desktop    | 1440       | false
-  phone      | 390        | false
+// A sheet's width is that inside its margins. The three windows before the phones are the narrowest
+// that have each of the page's layouts.
+table Medium                | width: Int | is_paper: Bool | is_wide: Bool {
+  a4                        | 687        | true           | true
+  us_letter                 | 710        | true           | true
+  desktop                   | 1440       | false          | true
+  laptop                    | 1200       | false          | true
+  all_columns_beside_editor | 1088       | false          | false
+  beside_editor             | 960        | false          | false
+  all_columns               | 641        | false          | false
+  phone                     | 390        | false          | false
+  small_phone               | 320        | false          | false
 }
 
 fn show_on(tab: BrowserTab, medium: Medium) {
@@ -34,6 +40,16 @@ fn broken(tab: BrowserTab, selector: Str) -> List<Text> {
 
 const numbers = "td.entry-number .figures"
 const prefixes = "td.entry-prefix .figures"
+
+// What has to hold of every letter, wherever it's shown.
+fn expect_legible(tab: BrowserTab, medium: Medium) {
+  show_on(tab, medium)
+  expect broken(tab, ".paper .group") == [] and broken(tab, numbers) == []
+  if medium.is_wide { expect broken(tab, prefixes) == [] }
+  for part in ["html", ".blotter", ".paper", ".clause", ".schedule", ".schedule :is(th, td)"] {
+    expect not tab.overflows_horizontally(css(part))
+  }
+}
 
 test "the prefixes around a /56 are printed whole" {
   tab = open_saved(form_of(["2001:db8::/32"], ["2001:db8:8001:100::/56"]))
@@ -60,12 +76,47 @@ test "the prefixes around one address are whole, or on a phone break only after 
       ["198.18.5.64/29", "2001:db8:1111:2222:3333:4444:5555:6666/128"],
     )
   )
-  medium = each(Medium.a4, Medium.desktop, Medium.phone)
-  show_on(tab, medium)
   printed = printed_prefixes(tab)
   expect printed.size == 105 and printed[104] == "2001:db8:8000::/33"
   expect printed[45] == "2001:db8:1111:2222:3333:4444:5555:6667/128"
-  expect broken(tab, numbers) == [] and broken(tab, ".group") == []
-  if medium != :phone { expect broken(tab, prefixes) == [] }
-  expect not tab.overflows_horizontally(css("html, .blotter, .paper, .schedule"))
+  for medium in [Medium.a4, Medium.desktop, Medium.phone] { expect_legible(tab, medium) }
+}
+
+test "prefixes of every length are legible everywhere" {
+  set_time_limit(120s)
+
+  // These have the widest digits, and the blocks beside them have the longest sizes.
+  groups = each(1..=8)
+  ending = if groups < 8 { "::" } else { "" }
+  block = "dddd{":dddd".repeat(groups - 1)}{ending}/{groups * 16}"
+  tab = open_saved(form_of([block, "200.200.200.200/32", "0.0.0.0/1", "::/1", "8000::/65"], []))
+  for medium in Medium.all { expect_legible(tab, medium) }
+}
+
+test "over a thousand of the longest entries are legible" {
+  set_time_limit(300s)
+  hosts = List.filled_by(9, at => "{at + 1}ddd{":dddd".repeat(7)}/128")
+  tab = open_saved(form_of(["200.200.200.200/32", "::/0"], hosts))
+  expect tab.count(css(numbers)) > 1000
+  expect_legible(tab, each(Medium.a4, Medium.small_phone))
+}
+
+test "the paper has all that a wide window has for each entry, in type no smaller" {
+  stem = "2001:db8:1111:2222:3333:4444:5555"
+  tab = open_saved(form_of(["198.18.0.0/20", "{stem}:6000/116"], []))
+  show_on(tab, :desktop)
+  on_screen = tab.bounding_boxes(css("td .group"))
+  show_on(tab, :a4)
+  expect tab.texts(css("tbody tr")) == [
+    "7.1 198.18.0.0/20 198.18.0.0 – 198.18.15.255 4,096 addresses /20 to /24",
+    "7.2 {stem}:6000/116 {stem}:6000 – {stem}:6fff 4,096 addresses no, too small",
+  ]
+  expect tab.bounding_boxes(css("td .group")).map(box => box.height)
+    == on_screen.map(box => box.height)
+}
+
+test "a prefix that can fit on a phone isn't broken" {
+  tab = open_saved(form_of(["2001:db8:8001:8000::/49"], []))
+  show_on(tab, :phone)
+  expect broken(tab, prefixes) == []
 }
