@@ -38,6 +38,10 @@ server, and keeps one letter in the browser's storage.
   run out only get a caution.
 - Hatching is drawn at least four pixels wide, so it may hide a thinner neighbor. Up to four such
   places in each block are drawn again, enlarged.
+- **In clause 7, each item number and each prefix stands whole on one line,** on paper and in a window
+  of about 1,200 pixels or more. The other columns give way, so one very long prefix makes the rows
+  taller. In a narrower window, a prefix that can't fit breaks after a colon. The letter's other
+  addresses and sizes break only after a space, a colon or a comma.
 
 ## The rules, and what's proved
 
@@ -61,6 +65,9 @@ The rules are in site/src/rules, which has no vars or views. The proofs cover al
   agreement.tests follows small IPv4 letters from typed text to the schedule, the trial and the
   rulers, and compares them with a model that goes address by address.
 - All that the page draws and does, including the stamp, saving and Undo. Page tests read those back.
+- Where lines break, and that nothing overflows. paper.tests measures that in Chromium, at the widths
+  of A4 and US Letter, and in windows from 320 to 1,440 pixels wide.
+- Splitting pasted rows into addresses and notes, which is tried on generated rows, alone and in lists.
 - The text of the filters, which hasn't been loaded on a router. No lawyer has read the wording.
 
 ## Stet's parts

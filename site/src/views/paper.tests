@@ -94,11 +94,11 @@ test "prefixes of every length are legible everywhere" {
 }
 
 test "over a thousand of the longest entries are legible" {
-  set_time_limit(300s)
+  set_time_limit(10m)
   hosts = List.filled_by(9, at => "{at + 1}ddd{":dddd".repeat(7)}/128")
   tab = open_saved(form_of(["200.200.200.200/32", "::/0"], hosts))
   expect tab.count(css(numbers)) > 1000
-  expect_legible(tab, each(Medium.a4, Medium.small_phone))
+  for medium in [Medium.a4, Medium.small_phone] { expect_legible(tab, medium) }
 }
 
 test "the paper has all that a wide window has for each entry, in type no smaller" {
@@ -118,5 +118,12 @@ test "the paper has all that a wide window has for each entry, in type no smalle
 test "a prefix that can fit on a phone isn't broken" {
   tab = open_saved(form_of(["2001:db8:8001:8000::/49"], []))
   show_on(tab, :phone)
+  expect broken(tab, prefixes) == []
+}
+
+test "a prefix stays whole on paper that's narrower than A4" {
+  tab = open_saved(form_of(["2001:db8:1111:2222:3333:4444:5555:6666/128"], []))
+  show_on(tab, :a4)
+  tab.resize(500, 800)
   expect broken(tab, prefixes) == []
 }

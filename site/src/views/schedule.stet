@@ -9,8 +9,8 @@ pub view Schedule(grant: Grant) {
   live columns = [
     column("number", "No.", sortable: false, cell_class: "entry-number"),
     column("prefix", "Prefix", sortable: false, cell_class: "entry-prefix"),
-    column("span", "First and last address", sortable: false, cell_class: "wrap entry-span"),
-    column("amount", "Size", sortable: false, numeric: true, cell_class: "wrap entry-amount"),
+    column("span", "First and last address", sortable: false, cell_class: "entry-span"),
+    column("amount", "Size", sortable: false, numeric: true, cell_class: "entry-amount"),
     column("terms", "May announce", sortable: false, cell_class: "entry-terms"),
   ]
 
@@ -29,8 +29,8 @@ pub view Schedule(grant: Grant) {
             index={at}
             row={row}
             class.cited={probe.cites(entry.number)}
-            class.long={entry.prefix.size > 24}
             class.too-small={entry.is_too_small}
+            style.--prefix-width="{entry.prefix.size}ch"
           >
             view cell(record, field) { <Figures text={@table.cell_text(record, field)}/> }
           </data_table.TableRow>

@@ -1,0 +1,1 @@
+.group { white-space: nowrap }
