@@ -41,7 +41,8 @@ server, and keeps one letter in the browser's storage.
 - **In clause 7, each item number and each prefix stands whole on one line,** on paper and in a window
   of about 1,200 pixels or more. The other columns give way, so one very long prefix makes the rows
   taller. In a narrower window, a prefix that can't fit breaks after a colon. The letter's other
-  addresses and sizes break only after a space, a colon or a comma.
+  addresses and sizes break only after a space, a colon or a comma, unless they're in a note or in a
+  line that can't be read.
 
 ## The rules, and what's proved
 
