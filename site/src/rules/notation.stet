@@ -3,7 +3,7 @@
 import addr { Addr }
 import unicode
 import ./prefix { Address, Family, Prefix }
-import ./range { Range }
+import ./range { Range, is_before }
 
 pub type Mistake =
   | blank
@@ -14,14 +14,41 @@ pub type Mistake =
   | backward(first: Address, last: Address)
   | mixed_families
 
+// Whether the text is this prefix's first address, a slash and its length, as Stet's address
+// library defines those.
+pub spec fn spells_prefix(text: [u8], prefix: Prefix) -> Bool {
+  text.has('/')
+    and addr.parsed_cidr(text) is some((start, length))
+    and prefix.first() == from_addr(start)
+    and prefix.length() == length
+}
+
+pub spec fn spells_address(text: [u8], address: Address) -> Bool {
+  addr.parse_spec(text) is some(parsed) and from_addr(parsed) == address
+}
+
+// Whether what was typed is the range's two ends, in order, or else a prefix that has those ends.
+pub spec fn spells_range(text: Str, range: Range) -> Bool {
+  if text.replace("–", "-").cut('-') is (front, some(back)) {
+    spells_address(unicode.trim(front), range.first)
+      and spells_address(unicode.trim(back), range.last)
+      and not is_before(range.last, range.first)
+  } else {
+    any whole: Prefix {
+      spells_prefix(unicode.trim(text), whole)
+        and range.first == whole.first()
+        and range.last == whole.last()
+    }
+  }
+}
+
 // Reads text such as 192.0.2.0/24. A bare address is refused, since it's more often a prefix whose
 // length was forgotten than a single host.
 pub fn read_prefix(text: Str) -> Prefix fails Mistake {
-  // The prefix starts at the very address that was typed, and has the very length.
-  claim if succeeds {
-    addr.parsed_cidr(unicode.trim(text)) is some((start, length))
-      and result.first() == from_addr(start)
-      and result.length() == length
+  // Text is accepted just if it spells a prefix, and is read as that prefix.
+  claim if succeeds { spells_prefix(unicode.trim(text), result) }
+  claim every prefix: Prefix {
+    if spells_prefix(unicode.trim(text), prefix) { succeeds and result == prefix }
   }
 
   if text.is_blank() { fail :blank }
@@ -35,6 +62,15 @@ pub fn read_prefix(text: Str) -> Prefix fails Mistake {
 
 // Reads a prefix, or two addresses with a dash between them.
 pub fn read_range(text: Str) -> Range fails Mistake {
+  // Text is accepted just if it spells a range, and is read as that range.
+  claim if succeeds { spells_range(text, result) }
+  claim every range: Range {
+    if spells_range(text, range) { succeeds and result == range }
+  }
+
+  // The harm to rule out is a line that's accepted, and yet protects less than she typed.
+  claim if succeeds { result.has(result.first) and result.has(result.last) }
+
   (front, some(back)) = text.replace("–", "-").cut('-') else {
     whole = read_prefix(text)
     return Range { first: whole.first(), last: whole.last() }

@@ -34,6 +34,41 @@ expect range_text(read_range("192.0.2.0 – 192.0.2.127")) == "192.0.2.0/25"
 expect read_range("192.0.2.10 - 192.0.2.20").pieces().map(prefix_text)
   == ["192.0.2.10/31", "192.0.2.12/30", "192.0.2.16/30", "192.0.2.20/32"]
 
+table Dash    | text: Str {
+  hyphen      | "-"
+  en_dash     | "–"
+  spaced      | " - "
+  from_emails | "\u{a0}–\u{a0}"
+}
+
+test "a range has the ends that were typed, if they're in order" (a: Addr, b: Addr, dash: Dash) {
+  text = "{a}{dash.text}{b}"
+  if (a is :v4(_)) != (b is :v4(_)) {
+    expect read_range(text) fails :mixed_families
+  } else if b.is_before(a) {
+    expect read_range(text) fails :backward(_, _)
+  } else {
+    range = read_range(text)
+    expect address_text(range.first) == "{a}" and address_text(range.last) == "{b}"
+    expect read_range(range_text(range)) == range
+  }
+}
+
+test "no part of a range is dropped or filled in" {
+  text = each(
+    "192.0.2.1 -",
+    "- 192.0.2.9",
+    "192.0.2.1 -- 192.0.2.9",
+    "192.0.2.1 - 192.0.2.5 – 192.0.2.9",
+    "192.0.2.0/25 - 192.0.2.255",
+    "192.0.2.0 - 192.0.2.128/25",
+    "192.0.2.1 - 192.0.2.5, 192.0.2.9",
+    "192.0.2.1 192.0.2.9",
+    "2001:db8::1-ff",
+  )
+  expect read_range(text) fails :bad_address(_)
+}
+
 expect read_range("192.0.2.20 - 192.0.2.10") fails :backward(_, _)
 expect read_range("192.0.2.0 - 2001:db8::") fails :mixed_families
 expect read_range("192.0.2.10-20") fails :bad_address("20")
