@@ -3,7 +3,9 @@
 import addr { Addr }
 import unicode
 import ./prefix { Address, Family, Prefix }
-import ./range { Range, is_before }
+import ./range { Range, is_before, parts_at }
+
+part bit_order
 
 pub type Mistake =
   | blank
@@ -42,6 +44,10 @@ pub spec fn spells_range(text: Str, range: Range) -> Bool {
   }
 }
 
+pub spec fn is_same_family(a: Addr, b: Addr) -> Bool { (a is :v4(_)) == (b is :v4(_)) }
+
+pub spec fn number_of(address: Addr) -> Int { big_endian(addr.bytes_of(address)) }
+
 // Reads text such as 192.0.2.0/24. A bare address is refused, since it's more often a prefix whose
 // length was forgotten than a single host.
 pub fn read_prefix(text: Str) -> Prefix fails Mistake {
@@ -70,6 +76,15 @@ pub fn read_range(text: Str) -> Range fails Mistake {
 
   // The harm to rule out is a line that's accepted, and yet protects less than she typed.
   claim if succeeds { result.has(result.first) and result.has(result.last) }
+  claim every host: Addr {
+    if succeeds
+        and text.replace("–", "-").cut('-') is (front, some(back))
+        and addr.parse_spec(unicode.trim(front)) is some(low)
+        and addr.parse_spec(unicode.trim(back)) is some(high)
+        and is_same_family(host, low) {
+      result.has(from_addr(host)) == (number_of(low) <= number_of(host) <= number_of(high))
+    }
+  }
 
   (front, some(back)) = text.replace("–", "-").cut('-') else {
     whole = read_prefix(text)
@@ -110,7 +125,14 @@ pub fn range_text(range: Range) -> Text {
   if is_prefix { prefix_text(around) } else { span_text(range.first, range.last) }
 }
 
+// Bit 0 is the highest.
+pub spec fn bit_of(byte: u8, at: Int) -> Bool { 0 <= at < 8 and ((byte >> (7 - at)) & 1) == 1 }
+
 pub fn from_addr(address: Addr) -> Address {
+  claim (result.family == :ipv4) == (address is :v4(_))
+  claim result.bits.size == 8 * addr.bytes_of(address).size
+  claim every i, bit in result.bits { bit == bit_of(addr.bytes_of(address)[i / 8], i % 8) }
+
   family: Family = if address is :v4(_) { :ipv4 } else { :ipv6 }
   bytes = address.bytes()
   Prefix {
