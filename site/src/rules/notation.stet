@@ -107,11 +107,22 @@ fn read_length(digits: Str, family: Family) -> Size fails Mistake {
   length
 }
 
-pub fn prefix_text(prefix: Prefix) -> Text { "{address_text(prefix.first())}/{prefix.length()}" }
+pub fn prefix_text(prefix: Prefix) -> Text {
+  claim spells_prefix(result, prefix)
+
+  "{address_text(prefix.first())}/{prefix.length()}"
+}
 
 pub fn address_text(address: Address) -> Text {
+  claim spells_address(result, address)
+
   bytes = List.filled_by(address.bits.size / 8, at => byte_of(address.bits[at * 8..at * 8 + 8]))
-  "{addr.from_bytes(bytes) else panic("an address has 4 or 16 bytes")}"
+  packed = addr.from_bytes(bytes) else panic("an address has 4 or 16 bytes")
+  prove every i, bit in address.bits { bit == bit_of(bytes[i / 8], i % 8) }
+  prove from_addr(packed) == address
+  proof addr.text_round_trip(packed)
+  prove "{packed}" == addr.text_of(packed)
+  "{packed}"
 }
 
 pub fn span_text(first: Address, last: Address) -> Text {
@@ -120,6 +131,10 @@ pub fn span_text(first: Address, last: Address) -> Text {
 
 // A range is written as a prefix if it's exactly one.
 pub fn range_text(range: Range) -> Text {
+  claim result == "{address_text(range.first)} – {address_text(range.last)}" or any whole: Prefix {
+    spells_prefix(result, whole) and range.first == whole.first() and range.last == whole.last()
+  }
+
   around = range.first.shared_with(range.last)
   is_prefix = around.first() == range.first and around.last() == range.last
   if is_prefix { prefix_text(around) } else { span_text(range.first, range.last) }
@@ -142,6 +157,9 @@ pub fn from_addr(address: Addr) -> Address {
 }
 
 fn byte_of(bits: [Bool]) -> u8 {
+  require bits.size == 8
+  claim every at in 0..8 { bit_of(result, at) == bits[at] }
+
   var byte: u8 = 0
   for bit in bits { byte = byte * 2 + u8(bit) }
   byte
