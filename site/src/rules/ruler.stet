@@ -21,9 +21,25 @@ spec fn is_truthful(grant: Grant, stretch: Stretch) -> Bool {
   }
 }
 
+// The entry or the range that a stretch is labeled with has all of it. Clicking the stretch tries
+// its route, which is ruled on by that same item.
+spec fn is_well_labeled(grant: Grant, stretch: Stretch) -> Bool {
+  stretch.route.contains(stretch.part)
+    and stretch.ruling == grant.rule(stretch.route)
+    and match stretch.ruling {
+      :permitted(entry) | :too_small(entry) => grant.prefixes.get(entry) == stretch.route
+      :withheld(range) => range < grant.withheld.size
+        and every address: Address {
+          if stretch.part.contains(address) { grant.withheld[range].has(address) }
+        }
+      :not_held => false
+    }
+}
+
 pub fn stretches(grant: Grant, area: Prefix) -> List<Stretch> {
   require covers(grant.held, area)
   claim every stretch in result { area.contains(stretch.part) and is_truthful(grant, stretch) }
+  claim every stretch in result { is_well_labeled(grant, stretch) }
   claim every address: Address {
     if area.contains(address) {
       any stretch in result { stretch.part.contains(address) }
@@ -41,6 +57,7 @@ pub fn stretches(grant: Grant, area: Prefix) -> List<Stretch> {
 // Returns none unless one line of the letter settles the whole area.
 fn as_one_stretch(grant: Grant, area: Prefix) -> Stretch? {
   claim if result is some(stretch) { stretch.part == area and is_truthful(grant, stretch) }
+  claim if result is some(stretch) { is_well_labeled(grant, stretch) }
 
   match grant.rule(area) {
     :permitted(entry) | :too_small(entry) => {

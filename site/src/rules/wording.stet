@@ -7,7 +7,7 @@ import ./asn { read_asn }
 import ./form { Party, Section }
 import ./grant { Grant }
 import ./letter { Letter, block_on, mistake_on, range_on }
-import ./notation { prefix_text, range_text, span_text }
+import ./notation { prefix_text, range_text, span_text, spells_prefix }
 import ./prefix { Family, Prefix }
 import ./remainder { remainder }
 
@@ -78,36 +78,56 @@ fn party_text(party: Party) -> Text {
 // A numbered block or range.
 pub data Item { key number: Text, text: Text, note: Text, amount: Text }
 
-// These match the grant's `held`, one for one.
-pub fn held_items(letter: Letter) -> List<Item> {
-  var items = List<Item>()
-  for line in letter.form.held {
-    block = block_on(line) else continue
-    items.push(Item {
-      number: Clause.held.item(items.size),
-      text: prefix_text(block),
-      note: line.note.trim(),
-      amount: amount([block], block.family),
-    })
-  }
-
-  items
+pub spec fn is_item_for_block(grant: Grant, at: Size, item: Item) -> Bool {
+  grant.held.get(at) is some(block)
+    and item.number == "5.{at + 1}"
+    and spells_prefix(item.text, block)
 }
 
-// These match the grant's `withheld`, one for one.
-pub fn withheld_items(letter: Letter) -> List<Item> {
-  var items = List<Item>()
-  for line in letter.form.withheld {
-    range = range_on(line) else continue
-    items.push(Item {
-      number: Clause.withheld.item(items.size),
-      text: range_text(range),
-      note: line.note.trim(),
-      amount: amount(letter.grant.withheld_pieces[items.size], range.first.family),
-    })
-  }
+pub fn held_items(letter: Letter) -> List<Item> {
+  claim result.size == letter.grant.held.size
+  claim every at, item in result { is_item_for_block(letter.grant, at, item) }
 
-  items
+  lines = letter.form.held.filter(line => block_on(line) is not none)
+  List.filled_by(letter.grant.held.size, at => held_item(letter.grant, at, lines[at].note))
+}
+
+fn held_item(grant: Grant, at: Size, note: Str) -> Item {
+  claim is_item_for_block(grant, at, result)
+
+  block = grant.held[at]
+  Item {
+    number: Clause.held.item(at),
+    text: prefix_text(block),
+    note: note.trim(),
+    amount: amount([block], block.family),
+  }
+}
+
+pub spec fn is_item_for_range(grant: Grant, at: Size, item: Item) -> Bool {
+  grant.withheld.get(at) is some(range)
+    and item.number == "6.{at + 1}"
+    and item.text == range_text(range)
+}
+
+pub fn withheld_items(letter: Letter) -> List<Item> {
+  claim result.size == letter.grant.withheld.size
+  claim every at, item in result { is_item_for_range(letter.grant, at, item) }
+
+  lines = letter.form.withheld.filter(line => range_on(line) is not none)
+  List.filled_by(letter.grant.withheld.size, at => withheld_item(letter.grant, at, lines[at].note))
+}
+
+fn withheld_item(grant: Grant, at: Size, note: Str) -> Item {
+  claim is_item_for_range(grant, at, result)
+
+  range = grant.withheld[at]
+  Item {
+    number: Clause.withheld.item(at),
+    text: range_text(range),
+    note: note.trim(),
+    amount: amount(grant.withheld_pieces[at], range.first.family),
+  }
 }
 
 // A draft quotes each line that it has left out, so that nobody takes it to be complete.
@@ -132,17 +152,31 @@ pub data Entry {
 pub Entry is fields.Fields
 
 pub fn entries(grant: Grant) -> List<Entry> {
-  List.filled_by(grant.prefixes.size, at => {
-    listed = grant.prefixes[at]
-    Entry {
-      number: Clause.prefixes.item(at),
-      prefix: prefix_text(listed),
-      span: span_text(listed.first(), listed.last()),
-      amount: amount([listed], listed.family),
-      terms: terms(grant, listed),
-      is_too_small: grant.rule(listed) is :too_small(_),
-    }
-  })
+  claim result.size == grant.prefixes.size
+  claim every at, entry in result { is_row_for(grant, at, entry) }
+
+  List.filled_by(grant.prefixes.size, at => entry_at(grant, at))
+}
+
+pub spec fn is_row_for(grant: Grant, at: Size, entry: Entry) -> Bool {
+  grant.prefixes.get(at) is some(listed)
+    and entry.number == "7.{at + 1}"
+    and spells_prefix(entry.prefix, listed)
+    and entry.is_too_small != grant.allows(listed)
+}
+
+fn entry_at(grant: Grant, at: Size) -> Entry {
+  claim is_row_for(grant, at, result)
+
+  listed = grant.prefixes[at]
+  Entry {
+    number: Clause.prefixes.item(at),
+    prefix: prefix_text(listed),
+    span: span_text(listed.first(), listed.last()),
+    amount: amount([listed], listed.family),
+    terms: terms(grant, listed),
+    is_too_small: grant.rule(listed) is :too_small(_),
+  }
 }
 
 fn terms(grant: Grant, listed: Prefix) -> Text {
