@@ -11,6 +11,8 @@ pub type Ipv6Length = Int where 0 <= it <= 128
 pub data Limits { ipv4: Ipv4Length = 24, ipv6: Ipv6Length = 48 }
 
 pub fn Limits.longest(self, family: Family) -> Int {
+  claim if family.width == 32 { result == @ipv4 } else { result == @ipv6 }
+
   match family {
     :ipv4 => @ipv4
     :ipv6 => @ipv6

@@ -5,8 +5,8 @@ import ./advice { explain, suggest }
 import ./asn { Asn, asn_advice, read_asn }
 import ./form { Field, Form, Line, Section }
 import ./grant { Grant }
-import ./notation { Mistake, read_prefix, read_range }
-import ./prefix { Prefix }
+import ./notation { Mistake, read_prefix, read_range, spells_prefix, spells_range }
+import ./prefix { Address, Prefix }
 import ./range { Range }
 
 // `at` is the line's position in its section.
@@ -30,6 +30,21 @@ pub type Letter {
   claim every line in @form.withheld {
     line.is_unused() or range_on(line) is not none or @problems.size > 0
   }
+  // Nothing that she typed as withheld is ever granted.
+  claim every route: Prefix {
+    if @grant.allows(route) { is_clear_of_withheld(@form, route) }
+  }
+
+// Whether the route has no address of any range that's typed in the form.
+pub spec fn is_clear_of_withheld(form: Form, route: Prefix) -> Bool {
+  every line in form.withheld {
+    every range: Range {
+      if spells_range(line.text, range) {
+        every address: Address { not (range.has(address) and route.contains(address)) }
+      }
+    }
+  }
+}
 
 pub fn Letter.new(form: Form) -> Letter {
   claim result.form == form
@@ -51,10 +66,14 @@ pub fn Letter.origin(self) -> Asn? {
 }
 
 pub fn block_on(line: Line) -> Prefix? {
+  claim every block: Prefix { (result == block) == spells_prefix(unicode.trim(line.text), block) }
+
   read_prefix(line.text) catch _ { return none }
 }
 
 pub fn range_on(line: Line) -> Range? {
+  claim every range: Range { (result == range) == spells_range(line.text, range) }
+
   read_range(line.text) catch _ { return none }
 }
 
