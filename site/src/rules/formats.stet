@@ -1,8 +1,8 @@
 // The letter as text to paste into a ticket, or as a filter for the carrier's router.
-import ./grant { Grant }
+import ./cisco
+import ./junos
 import ./letter { Letter }
-import ./notation { prefix_text }
-import ./prefix { Family, Prefix, everything }
+import ./prefix { Prefix }
 import ./wording {
   Clause, Item, date_text, entries, held_items, or_gap, totals, unread_lines, withheld_items,
   wording,
@@ -18,11 +18,26 @@ pub table Format | title: Str {
 pub fn written(letter: Letter, format: Format) -> Text? {
   claim (result is none) == (letter.is_draft() and format != :text)
 
+  // A filter passes just the routes that a trial permits, if it's given no origin and no day.
+  claim if format == :cisco and result is some(text) {
+    any rules: List<cisco.Rule> {
+      text == cisco.text(rules)
+        and every route: Prefix { cisco.passes(rules, route) == letter.grant.allows(route) }
+    }
+  }
+
+  claim if format == :junos and result is some(text) {
+    any terms: List<junos.Term> {
+      text == junos.text(terms)
+        and every route: Prefix { junos.passes(terms, route) == letter.grant.allows(route) }
+    }
+  }
+
   match format {
     :text => plain_text(letter)
     :cisco | :junos if letter.is_draft() => none
-    :cisco => Family.all.flat_map(family => cisco_list(letter.grant, family)).join("\n")
-    :junos => junos_policy(letter.grant)
+    :cisco => cisco.text(cisco.rules_for(letter.grant))
+    :junos => junos.text(junos.terms_for(letter.grant))
   }
 }
 
@@ -55,37 +70,3 @@ fn particulars(letter: Letter, clause: Clause) -> List<Text> {
 }
 
 fn item_line(item: Item) -> Text { "{item.number}  {item.text.pad_end(20)}  {item.note}".trim() }
-
-fn announceable(grant: Grant, family: Family) -> List<Prefix> {
-  grant.prefixes.filter(entry => entry.family == family and grant.rule(entry) is :permitted(_))
-}
-
-fn cisco_list(grant: Grant, family: Family) -> List<Text> {
-  longest = grant.limits.longest(family)
-  var rules = announceable(grant, family).map(entry => {
-    "permit {prefix_text(entry)}" + if entry.length() < longest { " le {longest}" } else { "" }
-  })
-
-  // IOS lets everything through a list that has no entries, so the last rule is spelled out.
-  rules.push("deny {prefix_text(everything(family))} le {family.width}")
-  command = if family == :ipv4 { "ip" } else { "ipv6" }
-  rules.map(rule => "{command} prefix-list LOA {rule}")
-}
-
-fn junos_policy(grant: Grant) -> Text {
-  var settings = Family.all.flat_map(family => junos_term(grant, family))
-  settings.push("then reject")
-  settings.map(setting => "set policy-options policy-statement LOA {setting}").join("\n")
-}
-
-fn junos_term(grant: Grant, family: Family) -> List<Text> {
-  longest = grant.limits.longest(family)
-  var settings = announceable(grant, family).map(entry => {
-    lengths = if entry.length() < longest { "upto /{longest}" } else { "exact" }
-    "term {family.name} from route-filter {prefix_text(entry)} {lengths}"
-  })
-
-  // A term with no filters would accept every route.
-  if not settings.is_empty() { settings.push("term {family.name} then accept") }
-  settings
-}

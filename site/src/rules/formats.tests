@@ -41,6 +41,8 @@ test "the plain text has every clause's wording under its heading" {
 
 test "an IPv6 filter has the IPv6 limit" {
   grant = helpers.grant_of("2001:db8::/32", "")
-  expect cisco_list(grant, :ipv6)[0] == "ipv6 prefix-list LOA permit 2001:db8::/32 le 48"
-  expect junos_term(grant, :ipv6)[0] == "term ipv6 from route-filter 2001:db8::/32 upto /48"
+  expect cisco.text(cisco.rules_for(grant)).lines()[1]
+    == "ipv6 prefix-list LOA permit 2001:db8::/32 le 48"
+  expect junos.text(junos.terms_for(grant)).lines()[0]
+    == "set policy-options policy-statement LOA term ipv6 from route-filter 2001:db8::/32 upto /48"
 }

@@ -116,6 +116,34 @@ pub fn Grant.rule(self, route: Prefix) -> Ruling {
   :withheld(range)
 }
 
+// The entries of one family that aren't too small for the carrier to announce.
+pub fn Grant.announceable(self, family: Family) -> List<Prefix> {
+  claim every entry in result {
+    entry.family == family and entry.length() <= @limits.longest(family)
+  }
+
+  claim every route: Prefix {
+    (covers(result, route) and route.length() <= @limits.longest(family))
+      == (route.family == family and @allows(route))
+  }
+
+  claim are_apart(result)
+
+  prove every route: Prefix {
+    if covers(@prefixes, route) { is_all_granted(@held, @withheld, route) }
+  } by {
+    prove @rule(route) is :permitted(_) | :too_small(_)
+  }
+
+  @prefixes.filter(entry => entry.family == family and @rule(entry) is :permitted(_))
+}
+
+// The longest that a piece of the entry may be, or none if the entry can't be split.
+pub fn Grant.longest_piece(self, entry: Prefix) -> Int? {
+  longest = @limits.longest(entry.family)
+  if entry.length() < longest { longest } else { none }
+}
+
 // The prefixes that the letter covers, but that are too small for the carrier to announce.
 pub fn Grant.stranded(self) -> List<Prefix> {
   @prefixes.filter(entry => @rule(entry) is :too_small(_))

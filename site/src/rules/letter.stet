@@ -66,7 +66,9 @@ pub fn Letter.origin(self) -> Asn? {
 }
 
 pub fn block_on(line: Line) -> Prefix? {
-  claim every block: Prefix { (result == block) == spells_prefix(unicode.trim(line.text), block) }
+  claim every block: Prefix {
+    (result == block) == spells_prefix(unicode.trim(line.text), block)
+  }
 
   read_prefix(line.text) catch _ { return none }
 }

@@ -28,10 +28,9 @@ spec fn is_well_labeled(grant: Grant, stretch: Stretch) -> Bool {
     and stretch.ruling == grant.rule(stretch.route)
     and match stretch.ruling {
       :permitted(entry) | :too_small(entry) => grant.prefixes.get(entry) == stretch.route
-      :withheld(range) => range < grant.withheld.size
-        and every address: Address {
-          if stretch.part.contains(address) { grant.withheld[range].has(address) }
-        }
+      :withheld(range) => range < grant.withheld.size and every address: Address {
+        if stretch.part.contains(address) { grant.withheld[range].has(address) }
+      }
       :not_held => false
     }
 }

@@ -5,7 +5,7 @@ import zone
 import ./amount { amount }
 import ./asn { read_asn }
 import ./form { Party, Section }
-import ./grant { Grant }
+import ./grant { Grant, is_all_granted }
 import ./letter { Letter, block_on, mistake_on, range_on }
 import ./notation { prefix_text, range_text, span_text, spells_prefix }
 import ./prefix { Family, Prefix }
@@ -169,6 +169,7 @@ fn entry_at(grant: Grant, at: Size) -> Entry {
   claim is_row_for(grant, at, result)
 
   listed = grant.prefixes[at]
+  prove is_all_granted(grant.held, grant.withheld, listed)  // This makes the proof much quicker.
   Entry {
     number: Clause.prefixes.item(at),
     prefix: prefix_text(listed),
