@@ -1,0 +1,216 @@
+// A plain model of a letter in both families, at full size. It compares whole addresses with Stet's
+// address library, and shares no code with the rules, which work on bits.
+import addr { Addr, Net }
+import ./form { Form, Line }
+import ./grant { Limits }
+import ./helpers { form_of }
+
+pub data Gap { first: Addr, last: Addr }
+pub data Model { held: List<Net>, withheld: List<Gap>, limits: Limits }
+
+pub fn width_of(address: Addr) -> Int { address.bytes().size * 8 }
+
+pub fn net_around(address: Addr, length: Int) -> Net {
+  Net.new(address, length) else panic("the length fits the family")
+}
+
+pub fn Gap.meets(self, net: Net) -> Bool {
+  not (net.last().is_before(@first) or @last.is_before(net.first))
+}
+
+// A gap that's exactly one net is typed as a prefix.
+pub fn Gap.text(self) -> Text {
+  for length in 0..=width_of(@first) {
+    net = net_around(@first, length)
+    if net.first == @first and net.last() == @last { return "{net}" }
+  }
+
+  "{@first} – {@last}"
+}
+
+pub fn Model.form(self) -> Form {
+  Form {
+    ..form_of([], []),
+    held: @held.map(net => Line { text: "{net}" }),
+    withheld: @withheld.map(gap => Line { text: gap.text() }),
+    limits: @limits,
+  }
+}
+
+pub fn Model.limit(self, address: Addr) -> Int {
+  if address is :v4(_) { @limits.ipv4 } else { @limits.ipv6 }
+}
+
+// Walks through the net from the end of one block to the end of the next.
+fn Model.is_held(self, net: Net) -> Bool {
+  var next = net.first
+  while net.contains_exact(next) {
+    block = @held.first_where(it => it.contains_exact(next)) else return false
+    next = block.last().next() else break
+  }
+
+  true
+}
+
+fn Model.is_whole(self, net: Net) -> Bool {
+  @is_held(net) and not @withheld.any(gap => gap.meets(net))
+}
+
+pub fn Model.permits(self, net: Net) -> Bool {
+  @is_whole(net) and net.prefix_length <= @limit(net.first)
+}
+
+// The addresses at and just beyond each end of a block or a gap, in order.
+fn Model.edges(self) -> List<Addr> {
+  var edges = List<Addr>()
+  for span in @withheld + @held.map(net => Gap { first: net.first, last: net.last() }) {
+    for edge in [span.first.previous(), some(span.first), some(span.last), span.last.next()] {
+      if edge is some(address) and not edges.has(address) { edges.push(address) }
+    }
+  }
+
+  edges.sort_with((a, b) => a.is_before(b))
+  edges
+}
+
+fn Model.widest_around(self, address: Addr) -> Net? {
+  for length in 0..=width_of(address) {
+    if @is_whole(net_around(address, length)) { return net_around(address, length) }
+  }
+
+  none
+}
+
+// From each edge, takes the widest nets that are left whole, one after another.
+pub fn Model.schedule(self) -> List<Net> {
+  var nets = List<Net>()
+  for edge in @edges() {
+    var next = edge
+    while @widest_around(next) is some(net) and not nets.has(net) {
+      nets.push(net)
+      next = net.last().next() else break
+    }
+  }
+
+  nets
+}
+
+// The number of the clause or the item that decides a route.
+pub fn Model.citation(self, schedule: [Net], route: Net) -> Text {
+  if @withheld.find_where(gap => gap.meets(route)) is some(at) { return "6.{at + 1}" }
+  if not @is_held(route) { return "5" }
+  if route.prefix_length > @limit(route.first) { return "8" }
+  entry = schedule.find_where(net => net.contains_net(route)) else panic("what's left is listed")
+  "7.{entry + 1}"
+}
+
+// Routes at every edge, of the lengths at which an answer may change.
+pub fn Model.routes(self) -> Set<Net> {
+  var routes = Set.of([net_around(:v4(0), 0), net_around(:v6(0, 0), 0)])
+  for edge in @edges() {
+    widest = @widest_around(edge).map(net => Int(net.prefix_length)) else 0
+    for length in [widest - 1, widest, widest + 1, @limit(edge), @limit(edge) + 1, width_of(edge)] {
+      if Net.new(edge, length) is some(net) { routes.add(net) }
+    }
+  }
+
+  routes
+}
+
+// Random blocks would hardly ever meet. So in each family a sketch draws on one net, of any size
+// and in any place, which is cut into 32 cells. Both nets start with the stem's bits, in case the
+// rules confuse the families.
+pub data Sketch {
+  stem: (u64, u64),
+  ipv4_depth: Ipv4Depth,
+  ipv6_depth: Ipv6Depth,
+  blocks: Blocks,
+  cuts: Cuts,
+  ipv4_slack: Slack?,
+  ipv6_slack: Slack?,
+}
+
+const cell_bits = 5
+
+pub type Ipv4Depth = Int where 0 <= it <= 27
+pub type Ipv6Depth = Int where 0 <= it <= 123
+pub type Cell = Int where 0 <= it < 32
+pub type Halvings = Int where 0 <= it <= 5
+
+// How much longer than the net a route may be. With none, it may be a single address.
+pub type Slack = Int where -1 <= it <= 6
+
+// A gap may start or end anywhere in a cell, which can leave a hundred entries beside it.
+pub type Within = start | inside | end
+pub data Point { cell: Cell, within: Within }
+pub data Block { is_ipv6: Bool, cell: Cell, halvings: Halvings }
+pub data Cut { is_ipv6: Bool, one_end: Point, other_end: Point }
+pub type Blocks = List<Block> where 1 <= it.size <= 6
+pub type Cuts = List<Cut> where it.size <= 4
+
+fn Sketch.depth(self, is_ipv6: Bool) -> Int {
+  if is_ipv6 { @ipv6_depth } else { @ipv4_depth }
+}
+
+fn Sketch.address(self, is_ipv6: Bool, point: Point) -> Addr {
+  var bytes = Addr.v6(@stem.0, @stem.1).bytes()
+  bytes.truncate(if is_ipv6 { 16 } else { 4 })
+  for bit in 0..cell_bits {
+    at = @depth(is_ipv6) + bit
+    mask: u8 = 0x80 >> (at % 8)
+    if ((point.cell << bit) & 16) == 0 { bytes[at / 8] &= ~mask } else { bytes[at / 8] |= mask }
+  }
+
+  inside = addr.from_bytes(bytes) else panic("an address has 4 or 16 bytes")
+  cell = net_around(inside, @depth(is_ipv6) + cell_bits)
+  match point.within {
+    :start => cell.first
+    :inside => inside
+    :end => cell.last()
+  }
+}
+
+pub fn Sketch.model(self) -> Model {
+  held = @blocks.map(
+    block => net_around(
+      @address(block.is_ipv6, Point { cell: block.cell, within: :start }),
+      @depth(block.is_ipv6) + block.halvings,
+    )
+  )
+
+  withheld = @cuts.map(cut => {
+    (a, b) = (@address(cut.is_ipv6, cut.one_end), @address(cut.is_ipv6, cut.other_end))
+    if b.is_before(a) { Gap { first: b, last: a } } else { Gap { first: a, last: b } }
+  })
+
+  limits = Limits {
+    ipv4: (@ipv4_depth + (@ipv4_slack else 32)).clamp(0, 32),
+    ipv6: (@ipv6_depth + (@ipv6_slack else 128)).clamp(0, 128),
+  }
+
+  Model { held, withheld, limits }
+}
+
+fn model_of(held: Str, withheld: Str, limits: Limits = Limits {}) -> Model {
+  gaps = withheld.words().list().map(word => {
+    ends = word.split('-').list().map(end => addr.parse(end) else panic("{end} is an address"))
+    Gap { first: ends[0], last: ends[1] }
+  })
+
+  Model { held: addr.parse_nets(held), withheld: gaps, limits }
+}
+
+// Letters that a sketch would seldom or never come to.
+pub fn extremes() -> List<Model> {
+  top = "ffff{":ffff".repeat(7)}"
+  (loosest, strictest) = (Limits { ipv4: 32, ipv6: 128 }, Limits { ipv4: 0, ipv6: 0 })
+  [
+    model_of("0.0.0.0/0 ::/0", "", limits: strictest),
+    model_of("0.0.0.0/0 ::/0", "", limits: loosest),
+    model_of("0.0.0.0/0 ::/0", "0.0.0.0-255.255.255.255 ::-{top}"),
+    model_of("0.0.0.0/0 ::/0", "0.0.0.1-255.255.255.254 ::-:: {top}-{top}", limits: loosest),
+    model_of("2001:db8::/32 198.18.0.0/15 203.0.113.0/24", "198.19.255.0-203.0.113.0"),
+    // A mapped address is IPv6, and withholds nothing in IPv4.
+    model_of("192.0.2.0/24 ::ffff:0:0/96", "::ffff:192.0.2.9-::ffff:192.0.2.77", limits: loosest),
+  ]
+}
