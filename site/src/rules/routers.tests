@@ -1,0 +1,129 @@
+// The proofs stop short of a filter's text. These routers read that text as it would be pasted, and
+// panic at any line that a real one should refuse.
+import addr { Net }
+import ./formats { written }
+import ./letter { Letter }
+import ./model { Model, Sketch, extremes, width_of }
+import ./trial { Trial, answer }
+
+// The nets inside `net` whose length is `longest` at most.
+data Pattern { net: Net, longest: Int }
+
+fn Pattern.matches(self, route: Net) -> Bool {
+  @net.contains_net(route) and route.prefix_length <= @longest
+}
+
+fn net_of(text: Str) -> Net { addr.parse_net(text) else panic("{text} isn't a prefix") }
+
+fn pattern(prefix: Str, bound: Str?) -> Pattern {
+  net = net_of(prefix)
+  digits = bound else return Pattern { net, longest: net.prefix_length }
+  longest = digits.parse_digits(10) else panic("{digits} isn't a length")
+  if not (net.prefix_length < longest <= width_of(net.first)) {
+    panic("{net} can't go to /{longest}")
+  }
+
+  Pattern { net, longest }
+}
+
+data ListEntry { is_ipv4: Bool, is_permit: Bool, pattern: Pattern }
+
+fn read_cisco(text: Str) -> List<ListEntry> {
+  text.lines().map(line => {
+    words = line.words().list()
+    ["ip" | "ipv6", "prefix-list", "LOA", "permit" | "deny", prefix, ..] =
+      words else panic("can't read {line}")
+    found = match words[5..] {
+      [] => pattern(prefix, none)
+      ["le", digits] => pattern(prefix, digits)
+      else => panic("can't read {line}")
+    }
+
+    is_ipv4 = words[0] == "ip"
+    if is_ipv4 != (found.net.first is :v4(_)) { panic("{line} is in the wrong list") }
+    ListEntry { is_ipv4, is_permit: words[3] == "permit", pattern: found }
+  })
+}
+
+fn cisco_passes(entries: [ListEntry], route: Net) -> Bool {
+  list = entries.filter(entry => entry.is_ipv4 == (route.first is :v4(_)))
+  list.first_where(entry => entry.pattern.matches(route))?.is_permit else list.is_empty()
+}
+
+data Term { patterns: List<Pattern> = [], accepts: Bool = false }
+data Policy { terms: Map<Text, Term> = Map(), rejects_the_rest: Bool = false }
+
+fn read_junos(text: Str) -> Policy {
+  var policy = Policy {}
+  for line in text.lines() {
+    setting =
+      line.strip_prefix("set policy-options policy-statement LOA ") else panic("can't read {line}")
+    match setting.words().list() {
+      ["term", name, "from", "route-filter", prefix, "exact"] =>
+        policy.add(name, pattern(prefix, none))
+      ["term", name, "from", "route-filter", prefix, "upto", length] if length.starts_with("/") =>
+        policy.add(name, pattern(prefix, length[1..]))
+      ["term", name, "then", "accept"] => policy.terms.get_or_insert(name, Term {}).accepts = true
+      ["then", "reject"] => policy.rejects_the_rest = true
+      else => panic("can't read {line}")
+    }
+  }
+
+  policy
+}
+
+fn Policy.add(edit self, name: Str, added: Pattern) {
+  edit term = @terms.get_or_insert(name, Term {})
+  if term.patterns.any(it => width_of(it.net.first) != width_of(added.net.first)) {
+    panic("term {name} mixes the families")
+  }
+
+  term.patterns.push(added)
+}
+
+// BGP's own default is to accept a route that the policy doesn't decide.
+fn Policy.passes(self, route: Net) -> Bool {
+  for _, term in @terms {
+    nearest =
+      term.patterns.filter(it => it.net.contains_net(route)).max_by(it => it.net.prefix_length)
+    is_match = term.patterns.is_empty() or (nearest is some(found) and found.matches(route))
+    if is_match and term.accepts { return true }
+  }
+
+  not @rejects_the_rest
+}
+
+test "the routers have the traps that real ones do" {
+  route = net_of("192.0.2.0/25")
+  expect cisco_passes(read_cisco("ipv6 prefix-list LOA deny ::/0 le 128"), route)
+
+  start = "set policy-options policy-statement LOA"
+  bare = "{start} term a then accept\n{start} then reject"
+  wide = "{bare}\n{start} term a from route-filter 192.0.0.0/16 upto /32"
+  shadowed = "{wide}\n{start} term a from route-filter 192.0.2.0/24 exact"
+  expect read_junos("").passes(route) and read_junos(bare).passes(route)
+  expect read_junos(wide).passes(route) and not read_junos(shadowed).passes(route)
+}
+
+fn expect_filters(model: Model) {
+  letter = Letter(model.form())
+  cisco = read_cisco(written(letter, :cisco) else panic("the letter isn't a draft"))
+  junos = read_junos(written(letter, :junos) else panic("the letter isn't a draft"))
+  var routes = model.routes()
+  for entry in model.schedule() { routes.add(entry) }
+  for route in routes {
+    is_permitted = model.permits(route)
+    expect cisco_passes(cisco, route) == is_permitted
+    expect junos.passes(route) == is_permitted
+    expect answer(letter, Trial { route: "{route}" }) is :verdict(verdict)
+      and verdict.is_permitted() == is_permitted
+  }
+}
+
+test "a filter's text passes just the routes that a trial permits" (sketch: Sketch) {
+  expect_filters(sketch.model())
+}
+
+test "so do the filters of the extreme letters" {
+  for model in extremes() { expect_filters(model) }
+}
