@@ -17,11 +17,16 @@ figure { margin: 0 0 0.4rem; break-inside: avoid }
   background: repeating-linear-gradient(135deg, currentColor 0.3px 1.8px, #fdf0ee 1.8px 5.957px);
 }
 
+/* Each set of stripes is one very thick dashed line, slanted. Chromium blurs a repeated tile in a
+   PDF, and loses parts of a gradient that lies over another. */
 .too-small {
   color: var(--too-small-ink);
-  background:
-    repeating-linear-gradient(45deg, #c2922f 0.3px 1.1px, #c2922f00 1.1px 5.957px),
-    repeating-linear-gradient(135deg, #c2922f 0.3px 1.1px, #fff9e8 1.1px 5.957px);
+  background: #fff9e8 no-repeat url("data:image/svg+xml,\
+    <svg xmlns='http://www.w3.org/2000/svg'\
+      stroke='%23c2922f' stroke-width='256' stroke-dasharray='1.2 6.8'>\
+      <line x1='-128' x2='100%25' transform='skewX(45)'/>\
+      <line x1='-128' x2='100%25' transform='translate(128) skewX(-45)'/>\
+    </svg>");
 }
 
 .stretch {
