@@ -28,6 +28,11 @@ const screens = {
   desktop: { width: 1440, height: 1400 },
   phone: { width: 390, height: 2200 },
   dark: { width: 1200, height: 1400, media: { "prefers-color-scheme": "dark" } },
+  "high-contrast": {
+    width: 1200,
+    height: 1400,
+    media: { "prefers-color-scheme": "dark", "forced-colors": "active" },
+  },
 };
 
 // A PDF has no elements to ask about, so this draws a magenta line by which to find each ruler. The

@@ -9,8 +9,11 @@ figure { margin: 0 0 0.4rem; break-inside: avoid }
   border-right: 1px solid var(--ink);
 }
 
+/* A high-contrast theme would otherwise remove the stripes. */
+.stretch, .marker, .legend i { forced-color-adjust: none }
+
 /* The stripes repeat every 4√2 pixels, which is 8 whole pixels across, so that they're all alike. */
-.permitted { background: var(--permitted-tint) }
+.permitted { color: var(--ink); background: var(--permitted-tint) }
 
 .withheld {
   color: var(--withheld-ink);
@@ -38,7 +41,8 @@ figure { margin: 0 0 0.4rem; break-inside: avoid }
   padding: 0;
   border-radius: 0;
   cursor: pointer;
-  border-left: 1px solid var(--ink);
+  border: solid var(--ink);
+  border-width: 0 0 0 1px;
   container-type: inline-size;
 }
 
