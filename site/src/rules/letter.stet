@@ -30,6 +30,7 @@ pub type Letter {
   claim every line in @form.withheld {
     line.is_unused() or range_on(line) is not none or @problems.size > 0
   }
+  claim @problems.is_empty() == is_finished(@form)
   // Nothing that she typed as withheld is ever granted.
   claim every route: Prefix {
     if @grant.allows(route) { is_clear_of_withheld(@form, route) }
@@ -46,6 +47,31 @@ pub spec fn is_clear_of_withheld(form: Form, route: Prefix) -> Bool {
   }
 }
 
+pub spec fn is_bare(line: Line) -> Bool { line.text.is_blank() and line.note.is_blank() }
+
+pub spec fn is_finished(form: Form) -> Bool {
+  (any line in form.held { block_on(line) is not none })
+    and (every line in form.held { is_bare(line) or block_on(line) is not none })
+    and (every line in form.withheld { is_bare(line) or range_on(line) is not none })
+    and has_parties(form)
+    and has_dates(form)
+}
+
+pub spec fn has_parties(form: Form) -> Bool {
+  is_holder_asn_spared = form.origin == :carrier and unicode.trim(form.holder.asn).is_empty()
+  not unicode.trim(form.holder.name).is_empty()
+    and not unicode.trim(form.carrier.name).is_empty()
+    and not unicode.trim(form.signer).is_empty()
+    and read_asn(form.carrier.asn) is not none
+    and (is_holder_asn_spared or read_asn(form.holder.asn) is not none)
+}
+
+pub spec fn has_dates(form: Form) -> Bool {
+  Date.parse(form.issued) is not none
+    and Date.parse(form.starts) is some(first)
+    and (form.is_open_ended or (Date.parse(form.ends) is some(last) and first <= last))
+}
+
 pub fn Letter.new(form: Form) -> Letter {
   claim result.form == form
 
@@ -55,7 +81,11 @@ pub fn Letter.new(form: Form) -> Letter {
   Letter { form, grant: Grant(held, withheld, form.limits), problems }
 }
 
-pub fn Letter.is_draft(self) -> Bool { @problems.size > 0 }
+pub fn Letter.is_draft(self) -> Bool {
+  claim result != is_finished(@form)
+
+  @problems.size > 0
+}
 
 pub fn Letter.problem_at(self, spot: Spot) -> Problem? {
   @problems.first_where(problem => problem.spot == spot)
@@ -93,6 +123,12 @@ fn line_problems(form: Form, section: Section) -> List<Problem> {
     line.is_unused() or mistake_on(line, section) is none or result.size > 0
   }
 
+  claim result.is_empty()
+    == ((section == :withheld or any line in form.held { not line.is_unused() })
+      and every line in form.lines(section) {
+        line.is_unused() or mistake_on(line, section) is none
+      })
+
   if section == :held and form.held.all(line => line.is_unused()) {
     return [Problem { spot: :line(:held, 0), message: "List at least one block." }]
   }
@@ -112,6 +148,8 @@ fn line_problems(form: Form, section: Section) -> List<Problem> {
 }
 
 fn field_problems(form: Form) -> List<Problem> {
+  claim result.is_empty() == (has_parties(form) and has_dates(form))
+
   Field.all.filter_map(field => Problem {
     spot: :field(field),
     message: try complaint(form, field),
