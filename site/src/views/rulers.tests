@@ -1,0 +1,45 @@
+// No claim covers the markup, so these read back the letter that the page draws.
+import test_tabs { css }
+import ../rules/helpers as rule_helpers { form_of }
+import ../rules/model { extremes }
+import ./helpers { open_saved, printed_prefixes }
+
+with test_tabs
+
+test "each stretch's shading, label and trial answer agree, in both families" {
+  set_time_limit(120s)
+  tab = open_saved(
+    form_of(["2001:db8::/47", "198.18.0.0/23"], ["2001:db8::/49", "oops", "198.18.1.128/25"])
+  )
+
+  for (route, shading, label, decision) in [
+    ("2001:db8::/49", "withheld", "6.1", "Excluded by clause 6.1"),
+    ("2001:db8:0:8000::/49", "too-small", "7.3", "Excluded by clause 8"),
+    ("2001:db8:1::/48", "permitted", "7.4", "Permitted by clause 7.4"),
+    ("198.18.0.0/24", "permitted", "7.1", "Permitted by clause 7.1"),
+    ("198.18.1.0/25", "too-small", "7.2", "Excluded by clause 8"),
+    ("198.18.1.128/25", "withheld", "6.2", "Excluded by clause 6.2"),
+  ] {
+    expect tab.texts(css(".{shading}[aria-label='Try {route}'] b")) == [label]
+    tab.click("Try {route}")
+    expect tab.texts(css(".decision strong")) == [decision]
+  }
+
+  expect tab.count(css(".stretch")) == 6
+}
+
+test "the extreme letters have the model's schedule, and a stretch for each entry" {
+  set_time_limit(5m)
+  for model in extremes() {
+    (tab, schedule) = (open_saved(model.form()), model.schedule())
+    expect printed_prefixes(tab) == schedule.map(net => "{net}")
+    for at, block in model.held {
+      (ruler, nets) = ("#block-{at + 1} > .ruler", schedule.filter(net => net.overlaps(block)))
+      expect tab.count(css("{ruler} .permitted")) == nets.count(net => model.permits(net))
+      expect tab.count(css("{ruler} .too-small")) == nets.count(net => not model.permits(net))
+      expect tab.is_visible(css("{ruler} .withheld")) == model.withheld.any(gap => gap.meets(block))
+    }
+
+    tab.close()
+  }
+}
