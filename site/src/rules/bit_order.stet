@@ -9,6 +9,8 @@ pub proof fn bits_are_in_numeric_order(a: Addr, b: Addr) {
   claim is_before(from_addr(a), from_addr(b)) == (number_of(a) < number_of(b))
 
   big_endian_order(addr.bytes_of(a), addr.bytes_of(b))
+
+  // Equal numbers have the same bits, and otherwise one of the two is lower.
   if number_of(a) < number_of(b) { lower_comes_first(a, b) }
   if number_of(b) < number_of(a) { lower_comes_first(b, a) }
 }

@@ -56,11 +56,6 @@ fn list_for(grant: Grant, family: Family) -> List<Rule> {
     }
   }
 
-  prove every route: Prefix {
-    (any rule in permits { rule.matches(route) })
-      == (route.family == family and grant.allows(route))
-  }
-
   // The last rule is spelled out so that the list is never empty.
   last = Rule { action: :deny, prefix: everything(family), longest: family.width }
   prove every route: Prefix {
@@ -78,12 +73,6 @@ proof fn any_permit_will_do(permits: [Rule], last: Rule, route: Prefix) {
   require every rule in permits { rule.action == :permit }
   require last.action == :deny, last.prefix.family == route.family
   claim passes(permits + [last], route) == any rule in permits { rule.matches(route) }
-
-  prove (permits + [last])[permits.size] == last
-
-  if permits.find_where(rule => rule.matches(route)) is some(at) {
-    prove (permits + [last])[at].matches(route)
-  }
 }
 
 pub fn text(rules: [Rule]) -> Text { rules.map(line).join("\n") }

@@ -7,9 +7,7 @@ proof fn no_list_is_shorter(held: [Prefix], withheld: [Prefix], ours: [Prefix], 
   claim ours.size <= rival.size
 
   // The rival needs a prefix for the first address of each of ours.
-  prove every piece in ours { covers(rival, piece.first()) } by {
-    prove covers(ours, piece.first())
-  }
+  prove every piece in ours { covers(rival, piece.first()) }
 
   // Each of the rival's prefixes lies inside one of ours, so it can't serve for two of them.
   prove every piece in rival { covers(ours, piece) }

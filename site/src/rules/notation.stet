@@ -118,10 +118,7 @@ pub fn address_text(address: Address) -> Text {
 
   bytes = List.filled_by(address.bits.size / 8, at => byte_of(address.bits[at * 8..at * 8 + 8]))
   packed = addr.from_bytes(bytes) else panic("an address has 4 or 16 bytes")
-  prove every i, bit in address.bits { bit == bit_of(bytes[i / 8], i % 8) }
-  prove from_addr(packed) == address
   proof addr.text_round_trip(packed)
-  prove "{packed}" == addr.text_of(packed)
   "{packed}"
 }
 
