@@ -7,10 +7,11 @@ on which each block is a ruler, hatched where permission stops.
 It's written in Stet, whose pages are experimental, and has only been tried in Chromium. It has no
 server, and keeps one letter in the browser's storage.
 
-    stet run --watch    # serves the page
-    stet prove          # proves the claims
-    stet test           # runs the tests, some of them in Chromium
-    stet release        # writes the site to site/dist
+    stet run --watch     # serves the page
+    stet prove           # proves the claims
+    stet test            # runs the tests, some of them in Chromium
+    stet test --scripts  # also checks pixels, in a full Chromium that has its PDF viewer
+    stet release         # writes the site to site/dist
 
 ## Using it
 
@@ -47,29 +48,39 @@ server, and keeps one letter in the browser's storage.
 ## The rules, and what's proved
 
 The rules are in site/src/rules, which has no vars or views. The proofs cover all of IPv4 and IPv6.
+They rely on Stet's libraries for how an address or a date is spelled, and for what a space is.
 
-| Rule | What's proved | Where |
-|-|-|-|
-| The prefixes are exact | An address is in the list just if it's held and not withheld. No two entries overlap, and no other list of the same addresses is shorter. | grant, remainder, fewest, range |
-| Trial answers agree | A route is permitted just if all its addresses are held and not withheld, it's within the length limit, and any origin or day that's given passes its check. None with a withheld address is ever permitted. The entry or range that's picked as the reason really does bear on the route. | grant, trial |
-| Rulers agree | Every address of a block is in one of its ruler's stretches. It's marked for hatching just if no permitted route has it, and as withheld just if it is. | ruler |
-| Nothing is silently corrected | A prefix that's accepted has the address and the length that were typed. The letter uses just the lines that were accepted. | notation, letter |
-| A mistake keeps it a draft | Any other line with something on it leaves the letter with a problem to fix. A draft has no router filter. | letter, formats |
+| Rule | What's proved | Where the proof stops | Files |
+|-|-|-|-|
+| Nothing is silently corrected | A block or a withheld range is accepted just if it's well written, and is read as it was typed. A `first - last` range has just the addresses whose numbers are from one end to the other. The letter uses just the lines that were accepted. | It starts from a line's text. Typing, pasting and saving come before that. | notation, bit_order, letter |
+| A mistake keeps it a draft | A letter is finished just if it has a block, every line with something on it was accepted, and its names, AS numbers and dates are in order. A draft has no router filter. | Reading an AS number, and drawing the stamp. | letter, formats |
+| The prefixes are exact | An address is in the list just if it's held and not withheld. No two entries overlap, and no other list of the same addresses is shorter. | The order of the entries. | grant, remainder, fewest, range |
+| The printed lists agree | Clauses 5, 6 and 7 have one numbered item for each block, range and entry, whose text spells it. An entry is flagged as too small just if it can't be announced. | The notes, the totals, and clause 7's last three columns. | wording, notation |
+| Trial answers agree | A trial gets a verdict just if it can be read. The route that was typed is permitted just if all its addresses are held and not withheld, it's within its family's limit, any origin that's given is the letter's, and any day is in its term. None with a withheld address is ever permitted. The clause and the item that are cited do permit or exclude it. | Reading an AS number, the sentence that gives the reason, and the clause's own words. If several clauses exclude a route, it doesn't say which is cited. | trial, grant |
+| Rulers agree | Every address of a block is in one of its ruler's stretches. It's marked for hatching just if no permitted route has it, and as withheld just if it is. The entry or range that a stretch names has all of it. | Placing, labeling and drawing the stretches. | ruler |
+| Filters agree | The Cisco and Junos filters pass just the routes that a trial permits when it's given no origin or day. | It's about a filter's rules, before they're written as text. How a router applies them is our own account, at the top of each file. | cisco, junos, formats |
 
 **The rest is only tested.**
 
-- Turning addresses into bits and back into text, and that good prefixes are accepted. These are
-  compared with Stet's address library on generated inputs.
-- Reading the text of a withheld range, picking each family's limit, and checking names, AS numbers
-  and dates, including a trial's origin and day.
-- The wording, the numbering, the totals, the cautions and the place of each stretch on its ruler.
-  agreement.tests follows small IPv4 letters from typed text to the schedule, the trial and the
-  rulers, and compares them with a model that goes address by address.
-- All that the page draws and does, including the stamp, saving and Undo. Page tests read those back.
+- The order of the entries, their other columns, the totals, a trial's reason and the place of each
+  stretch. full_size.tests compares these with a plain model, on generated letters of any size in
+  both families, and on some extreme ones. agreement.tests tries every route in one IPv4 /27.
+- The filters' text. routers.tests loads it on two model routers, for the same letters. It hasn't
+  been loaded on a real one. **A filter takes it that the router has nothing named LOA yet:** pasted
+  over an older one, it leaves the older one's permissions in place.
+- The hatching. test/hatching.mjs reads one letter's rulers back from their pixels, on a desktop, on
+  a phone, in dark mode and in high contrast, and in A4 and US Letter PDFs printed from each with
+  backgrounds off. test/watermark.mjs looks for a draft's mark on each sheet.
+- The wording, the notes, the cautions, and reading AS numbers. No lawyer has read the wording.
+- All else that the page draws and does, including the stamp, saving and Undo. Page tests read those
+  back.
 - Where lines break, and that nothing overflows. paper.tests measures that in Chromium, at the widths
   of A4 and US Letter, and in windows from 320 to 1,440 pixels wide.
 - Splitting pasted rows into addresses and notes, which is tried on generated rows, alone and in lists.
-- The text of the filters, which hasn't been loaded on a router. No lawyer has read the wording.
+
+**Checked as the page runs.** No claim says that the page never panics. Its indexes, and that a ruler
+is only asked for what's held, are guarded wherever the compiler can't prove them. A saved letter is
+checked as it's loaded.
 
 ## Stet's parts
 
