@@ -56,3 +56,8 @@ test "the holder needs an AS number only to originate, but it can't be a bad one
   expect spots(Form { ..with_text(:holder_asn, ""), origin: :carrier }) == []
   expect spots(Form { ..with_text(:holder_asn, "AS0"), origin: :carrier }) == [:field(:holder_asn)]
 }
+
+test "a name that can't be seen is missing" {
+  field = each(Field.holder_name, Field.carrier_name, Field.signer)
+  expect spots(with_text(field, each("\u{200b}", " \u{200e} ", "\u{ad}"))) == [:field(field)]
+}
