@@ -57,11 +57,21 @@ pub spec fn is_finished(form: Form) -> Bool {
     and has_dates(form)
 }
 
+// Whether printing the text would put any ink on the paper.
+pub spec fn can_be_seen(text: Str) -> Bool {
+  any code in utf8_chars(text) {
+    code > 0x20
+      and not (0x7f <= code <= 0x9f)
+      and not is_blank_char(code)
+      and not unicode.is_default_ignorable_spec(code)
+  }
+}
+
 pub spec fn has_parties(form: Form) -> Bool {
   is_holder_asn_spared = form.origin == :carrier and unicode.trim(form.holder.asn).is_empty()
-  not unicode.trim(form.holder.name).is_empty()
-    and not unicode.trim(form.carrier.name).is_empty()
-    and not unicode.trim(form.signer).is_empty()
+  can_be_seen(form.holder.name)
+    and can_be_seen(form.carrier.name)
+    and can_be_seen(form.signer)
     and read_asn(form.carrier.asn) is not none
     and (is_holder_asn_spared or read_asn(form.holder.asn) is not none)
 }
@@ -83,6 +93,13 @@ pub fn Letter.new(form: Form) -> Letter {
 
 pub fn Letter.is_draft(self) -> Bool {
   claim result != is_finished(@form)
+
+  // The harm to rule out is a signed letter with a blank in it, where anyone could write a name.
+  claim if @form.holder.name.is_blank()
+      or @form.carrier.name.is_blank()
+      or @form.signer.is_blank() {
+    result
+  }
 
   @problems.size > 0
 }
