@@ -176,7 +176,7 @@ fn field_problems(form: Form) -> List<Problem> {
 fn complaint(form: Form, field: Field) -> Text? {
   text = unicode.trim(form.text(field))
   match field {
-    :holder_name | :carrier_name | :signer if text.is_empty() => "Give a name."
+    :holder_name | :carrier_name | :signer if not is_visible(form.text(field)) => "Give a name."
     // A holder whose routes start at the carrier needn't have an AS number.
     :holder_asn if text.is_empty() and form.origin == :carrier => none
     :holder_asn | :carrier_asn if read_asn(form.text(field)) is none => asn_advice
@@ -185,6 +185,17 @@ fn complaint(form: Form, field: Field) -> Text? {
     :ends if ends_before_it_starts(form) => "This is before the first day."
     else => none
   }
+}
+
+fn is_visible(text: Str) -> Bool {
+  claim result == can_be_seen(text)
+
+  for char in text.chars {
+    is_control = Int(char) is 0..=0x1f | 0x7f..=0x9f
+    if not (is_control or char.is_space() or unicode.is_default_ignorable(char)) { return true }
+  }
+
+  false
 }
 
 fn ends_before_it_starts(form: Form) -> Bool {
