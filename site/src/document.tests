@@ -1,5 +1,5 @@
 // Nothing that she has written is lost without her knowing.
-import test_tabs { open_tab }
+import test_tabs { BrowserTab, open_tab }
 
 with test_tabs
 
@@ -11,4 +11,46 @@ test "Undo takes back a second visit to a range, and leaves the range withheld" 
   tab.type("Range 4", "198.18.8.0/23")
   tab.click("Undo")
   expect tab.value("Range 4") == "198.18.9.0/24"
+}
+
+table Control | label: Str {
+  block       | "Block 1"
+  range       | "Range 2"
+  note        | "Note on range 2"
+  name        | "Carrier"
+  address     | "Holder's address"
+}
+
+type Times = Int where 1 <= it <= 3
+
+// She comes to the control some times in a row, and makes some edits on each visit.
+data Errand { control: Control, visits: Times, edits: Times }
+
+type Errands = List<Errand> where it.size <= 3
+
+fn values(tab: BrowserTab) -> List<Text> { Control.all.map(control => tab.value(control.label)) }
+
+test "Undo and Redo pass through the letter as it was each time that she left a field" (
+  errands: Errands,
+) {
+  set_time_limit(120s)
+  tab = open_tab("/")
+  var versions: List<List<Text>> = [values(tab)]
+  for errand in errands {
+    for _ in 0..errand.visits {
+      for count in 0..errand.edits { tab.type(errand.control.label, "{versions.size}.{count}") }
+      tab.focus("Try an announcement")
+      versions.push(values(tab))
+    }
+  }
+
+  for version in reverse versions[..versions.size - 1] {
+    tab.click("Undo")
+    expect values(tab) == version
+  }
+
+  for version in versions[1..] {
+    tab.click("Redo")
+    expect values(tab) == version
+  }
 }
