@@ -28,6 +28,9 @@ pub fn make(change: Change) {
   @last_change = change
 }
 
+// Whatever she types next is a new step to undo, even if it's in the same field.
+pub fn end_typing() { @last_change = none }
+
 pub fn start_from(sample: Sample) { make(:replace(sample.form(today()))) }
 
 pub fn step_back() {

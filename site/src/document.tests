@@ -21,27 +21,16 @@ table Control | label: Str {
   address     | "Holder's address"
 }
 
-type Times = Int where 1 <= it <= 3
-
-// She comes to the control some times in a row, and makes some edits on each visit.
-data Errand { control: Control, visits: Times, edits: Times }
-
-type Errands = List<Errand> where it.size <= 3
-
 fn values(tab: BrowserTab) -> List<Text> { Control.all.map(control => tab.value(control.label)) }
 
-test "Undo and Redo pass through the letter as it was each time that she left a field" (
-  errands: Errands,
-) {
-  set_time_limit(120s)
+test "Undo and Redo pass through the letter as it was each time that she left a field" {
+  visits = [each(Control.all), each(Control.all)]
   tab = open_tab("/")
   var versions: List<List<Text>> = [values(tab)]
-  for errand in errands {
-    for _ in 0..errand.visits {
-      for count in 0..errand.edits { tab.type(errand.control.label, "{versions.size}.{count}") }
-      tab.focus("Try an announcement")
-      versions.push(values(tab))
-    }
+  for at, control in visits {
+    for text in ["{at}", "{at}x"] { tab.type(control.label, text) }
+    tab.focus("Try an announcement")
+    versions.push(values(tab))
   }
 
   for version in reverse versions[..versions.size - 1] {

@@ -10,7 +10,7 @@ import ./lines { Lines }
 pub view Editor() {
   form = document.letter.form
 
-  <div class="editor">
+  <div class="editor" on.focusout={document.end_typing()}>
     if document.is_unreadable {
       <p class="alert warning caution">
         "Your saved letter couldn't be read, so this is a sample."
