@@ -43,3 +43,12 @@ test "Undo and Redo pass through the letter as it was each time that she left a 
     expect values(tab) == version
   }
 }
+
+test "her letter outlasts a click on a sample and a reload" {
+  tab = open_tab("/")
+  tab.type("Holder", "Tarn")
+  tab.click("Start from")
+  tab.click("An island co-op with an awkward range")
+  tab.reload()
+  expect tab.value("Holder") == "Tarn"
+}
