@@ -1,5 +1,6 @@
 // Nothing that she has written is lost without her knowing.
 import test_tabs { BrowserTab, open_tab }
+import ./rules/samples { Sample }
 
 with test_tabs
 
@@ -51,4 +52,41 @@ test "her letter outlasts a click on a sample and a reload" {
   tab.click("An island co-op with an awkward range")
   tab.reload()
   expect tab.value("Holder") == "Tarn"
+}
+
+test "whatever she has changed stays saved until she agrees to replace it" {
+  set_time_limit(120s)
+  tab = open_tab("/")
+  match each(0..5) {
+    0 => tab.type("Note on range 2", "x")
+    1 => tab.type("Date of letter", "")
+    2 => tab.type("Smallest in IPv6", "44")
+    3 => tab.click("Remove range 1")
+    else => tab.click("In force until revoked")
+  }
+
+  hers = tab.stored(:local, "letter")
+  tab.reload()
+  for sample in Sample.all {
+    for target in ["Start from", sample.title, "Keep my letter"] { tab.click(target) }
+    expect tab.stored(:local, "letter") == hers
+  }
+
+  for target in ["Start from", "A blank letter", "Replace it"] { tab.click(target) }
+  expect tab.value("Holder") == ""
+  tab.click("Undo")
+  expect tab.stored(:local, "letter") == hers
+}
+
+test "she can go from one untouched sample to another without being asked" {
+  tab = open_tab("/")
+  for (sample, block) in [
+    (Sample.island, "198.19.64.0/22"),
+    (Sample.messy, "198.18.0.0/20"),
+    (Sample.blank, ""),
+    (Sample.valley, "198.18.0.0/20"),
+  ] {
+    for target in ["Start from", sample.title] { tab.click(target) }
+    expect tab.value("Block 1") == block
+  }
 }
