@@ -1,3 +1,4 @@
+import widgets/dialog
 import widgets/tooltips
 import ./document
 import ./views/editor { Editor }
@@ -17,6 +18,7 @@ view Page() {
       <button class="ghost" on.click={Window.scroll_to("side")}>"Edit"</button>
       <button class="ghost" on.click={Window.scroll_to("desk")}>"See the letter"</button>
     </div>
+    <dialog.ConfirmDialog/>
     <tooltips.Tooltips/>
   </main>
 }

@@ -1,9 +1,10 @@
 // The bar along the top, which says whether the letter is ready and has the commands.
 import icons { Icon }
+import widgets/dialog
 import widgets/menus
 import ../document
 import ../rules/letter { Problem }
-import ../rules/samples { Sample }
+import ../rules/samples { Sample, is_sample }
 import ./copy_dialog { CopyDialog }
 
 pub view Toolbar() {
@@ -34,7 +35,7 @@ pub view Toolbar() {
       <menus.Menu class="ghost">
         view label() { "Start from" <Icon name={icons.chevron_down}/> }
         for sample in Sample.all {
-          <menus.MenuItem on.click={document.start_from(sample)}>{sample.title}</menus.MenuItem>
+          <menus.MenuItem on.click={start_from(sample)}>{sample.title}</menus.MenuItem>
         }
       </menus.Menu>
       <button class="ghost" on.click={@is_copying = true}>"Copy as…"</button>
@@ -44,6 +45,21 @@ pub view Toolbar() {
   if @is_copying {
     <CopyDialog letter={document.letter} on.close={@is_copying = false}/>
   }
+}
+
+// There's only one saved letter, and Undo doesn't outlast the page.
+action start_from(sample: Sample) {
+  skip if running
+
+  may_replace = is_sample(document.letter.form)
+    or await dialog.confirm(
+      "Replace your letter?",
+      detail: "Only one letter is saved. Undo can bring yours back, but not once you've closed or reloaded this page, or made a change in another tab.",
+      accept: "Replace it",
+      decline: "Keep my letter",
+      is_destructive: true,
+    )
+  if may_replace { document.start_from(sample) }
 }
 
 view Readiness() {

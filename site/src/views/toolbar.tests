@@ -33,6 +33,7 @@ test "Undo takes back a fresh start, and then each burst of typing" {
   for text in ["192.0", "192.0.2.0/24"] { tab.type("Block 1", text) }
   tab.click("Start from")
   tab.click("A blank letter")
+  tab.click("Replace it")
   expect tab.value("Holder") == ""
   tab.click("Undo")
   expect tab.value("Block 1") == "192.0.2.0/24"
