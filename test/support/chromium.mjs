@@ -27,7 +27,7 @@ const types = {
 };
 
 // Tries again until `attempt` doesn't throw, since nothing says when a drawing is finished.
-async function eventually(attempt) {
+export async function eventually(attempt) {
   const deadline = Date.now() + 30_000;
   for (;;) {
     try {
@@ -132,13 +132,17 @@ class Tab {
     await eventually(() => this.run(() => document.querySelector(".paper").tagName));
   }
 
-  // Prints with "Background graphics" off, as it is by default, and opens the PDF at its real size,
-  // in a window with room for this many sheets.
-  async showPrintout({ paperWidth, paperHeight }, sheets = 2) {
-    const options = { paperWidth, paperHeight, printBackground: false };
+  // Prints a PDF with "Background graphics" off, as it is by default.
+  async print({ paperWidth, paperHeight }) {
+    const options = { paperWidth, paperHeight, printBackground: false, generateTaggedPDF: false };
     const { data } = await this.send("Page.printToPDF", options);
+    return Buffer.from(data, "base64");
+  }
+
+  // Opens a printout at its real size, in a window with room for this many sheets.
+  async showPrintout(paper, sheets = 2) {
     const path = `/printout-${this.printouts.size}.pdf`;
-    this.printouts.set(path, Buffer.from(data, "base64"));
+    this.printouts.set(path, await this.print(paper));
     await this.setDevice({ width: 900, height: sheets * 1150 });
     await this.send("Page.navigate", { url: `${this.origin}${path}#toolbar=0&zoom=100` });
   }
