@@ -24,4 +24,11 @@
   .paper .cited { background: var(--highlighter) }
 }
 
+/* A dialog would be printed on top of the letter, and the room that's kept below the page for a
+   notice could push the form onto another sheet. */
+@media print {
+  dialog { display: none !important }
+  body { padding: 0 !important }
+}
+
 @page { margin: 14mm }
