@@ -55,3 +55,12 @@ test "a draft's answer says that it may change" {
   tab.type("Range 1", "198.18.2.0/22")
   expect tab.has_text(css(".decision"), "still a draft")
 }
+
+test "a day that doesn't exist gets no verdict" {
+  tab = open_tab("/")
+  tab.type("Try an announcement", "198.18.9.0/24")
+  _ = tab.bounding_box("On day")  // Only Chromium takes a date key by key.
+  tab.focus("On day")
+  for key in "02302035".chars { tab.press("{key}") }
+  expect tab.texts(css(".answer")) == ["Give a whole date."]
+}
