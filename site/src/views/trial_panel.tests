@@ -64,3 +64,28 @@ test "a day that doesn't exist gets no verdict" {
   for key in "02302035".chars { tab.press("{key}") }
   expect tab.texts(css(".answer")) == ["Give a whole date."]
 }
+
+test "at each key, a route is only permitted if the day's field is empty or in the term" {
+  tab = open_tab("/")
+  tab.type("First day", "2030-01-01")
+  tab.type("Last day", "2030-12-31")
+  tab.type("Try an announcement", "198.18.9.0/24")
+  _ = tab.bounding_box("On day")
+  tab.focus("On day")
+  (unclear, excluded, permitted) = ("Give a whole date.", "Excluded by clause 3", "Permitted by")
+  for (keys, expected) in [
+    ("0 2 2 8", unclear),
+    ("2 0 3", excluded),
+    ("0", permitted),
+    ("shift+tab", permitted),
+    ("up", unclear),  // 2030 has no 29 February.
+    ("down", permitted),
+    ("backspace tab backspace shift+tab shift+tab", unclear),
+    ("backspace", permitted),
+  ] {
+    for key in keys.words() {
+      tab.press(key)
+      expect tab.texts(css(".answer"))[0].starts_with(expected)
+    }
+  }
+}
