@@ -5,6 +5,7 @@ import ../probe
 import ../rules/trial { Verdict, examples }
 import ../rules/wording { wording }
 import ./complaint { Complaint }
+import ./day_field { DayField }
 
 pub view TrialPanel() {
   <section class="trial dark" aria-label="Trial">
@@ -28,9 +29,7 @@ pub view TrialPanel() {
           on.input={probe.set_origin(value)}
         />
       </label>
-      <label>
-        "On day" <input type="date" value={probe.typed.day} on.input={probe.set_day(value)}/>
-      </label>
+      <DayField label="On day" on.entry={probe.set_day(value)}/>
     </div>
     <div class="answer" role="status">
       match probe.answer {

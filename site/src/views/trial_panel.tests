@@ -74,7 +74,7 @@ test "at each key, a route is only permitted if the day's field is empty or in t
   tab.focus("On day")
   (unclear, excluded, permitted) = ("Give a whole date.", "Excluded by clause 3", "Permitted by")
   for (keys, expected) in [
-    ("0 2 2 8", unclear),
+    ("2 2 8", unclear),
     ("2 0 3", excluded),
     ("0", permitted),
     ("shift+tab", permitted),
