@@ -1,7 +1,9 @@
 // The proofs stop short of a filter's text. These routers read that text as it would be pasted, and
 // panic at any line that a real one should refuse.
 import addr { Net }
-import ./formats { written }
+import ./form { Form }
+import ./formats { Format, written }
+import ./helpers { form_of }
 import ./letter { Letter }
 import ./model { Model, Sketch, extremes, width_of }
 import ./trial { Trial, answer }
@@ -126,4 +128,15 @@ test "a filter's text passes just the routes that a trial permits" (sketch: Sket
 
 test "so do the filters of the extreme letters" {
   for model in extremes() { expect_filters(model) }
+}
+
+fn filter_for(form: Form, format: Format) -> Text {
+  written(Letter(form), format) else panic("the letter isn't a draft")
+}
+
+test "a newly withheld range doesn't pass on a router that has the older filter" {
+  forms = [form_of(["198.18.0.0/20"], []), form_of(["198.18.0.0/20"], ["198.18.5.0/24"])]
+  route = net_of("198.18.5.0/24")
+  expect not cisco_passes(read_cisco(forms.map(it => filter_for(it, :cisco)).join("\n")), route)
+  expect not read_junos(forms.map(it => filter_for(it, :junos)).join("\n")).passes(route)
 }
