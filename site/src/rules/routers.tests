@@ -1,8 +1,10 @@
 // The proofs stop short of a filter's text. These routers read that text as it would be pasted, and
-// panic at any line that a real one should refuse.
+// panic at any line that a real one should refuse. Lines that have the same name add up to one
+// filter, and the one that's applied is the last that was named.
 import addr { Net }
 import ./form { Form }
 import ./formats { Format, written }
+import ./grant { Limits }
 import ./helpers { form_of }
 import ./letter { Letter }
 import ./model { Model, Sketch, extremes, width_of }
@@ -28,12 +30,12 @@ fn pattern(prefix: Str, bound: Str?) -> Pattern {
   Pattern { net, longest }
 }
 
-data ListEntry { is_ipv4: Bool, is_permit: Bool, pattern: Pattern }
+data ListEntry { name: Text, is_ipv4: Bool, is_permit: Bool, pattern: Pattern }
 
 fn read_cisco(text: Str) -> List<ListEntry> {
-  text.lines().map(line => {
+  entries = text.lines().filter(line => not line.starts_with("!")).map(line => {
     words = line.words().list()
-    ["ip" | "ipv6", "prefix-list", "LOA", "permit" | "deny", prefix, ..] =
+    ["ip" | "ipv6", "prefix-list", name, "permit" | "deny", prefix, ..] =
       words else panic("can't read {line}")
     found = match words[5..] {
       [] => pattern(prefix, none)
@@ -43,8 +45,10 @@ fn read_cisco(text: Str) -> List<ListEntry> {
 
     is_ipv4 = words[0] == "ip"
     if is_ipv4 != (found.net.first is :v4(_)) { panic("{line} is in the wrong list") }
-    ListEntry { is_ipv4, is_permit: words[3] == "permit", pattern: found }
+    ListEntry { name, is_ipv4, is_permit: words[3] == "permit", pattern: found }
   })
+
+  entries.filter(entry => entry.name == entries[entries.size - 1].name)
 }
 
 fn cisco_passes(entries: [ListEntry], route: Net) -> Bool {
@@ -56,11 +60,13 @@ data Term { patterns: List<Pattern> = [], accepts: Bool = false }
 data Policy { terms: Map<Text, Term> = Map(), rejects_the_rest: Bool = false }
 
 fn read_junos(text: Str) -> Policy {
-  var policy = Policy {}
-  for line in text.lines() {
-    setting =
-      line.strip_prefix("set policy-options policy-statement LOA ") else panic("can't read {line}")
-    match setting.words().list() {
+  var policies = Map<Text, Policy>(), latest = ""
+  for line in text.lines().filter(it => not it.starts_with("#")) {
+    words = line.words().list()
+    ["set", "policy-options", "policy-statement", named, ..] = words else panic("can't read {line}")
+    latest = named
+    edit policy = policies.get_or_insert(named, Policy {})
+    match words[4..] {
       ["term", name, "from", "route-filter", prefix, "exact"] =>
         policy.add(name, pattern(prefix, none))
       ["term", name, "from", "route-filter", prefix, "upto", length] if length.starts_with("/") =>
@@ -71,7 +77,7 @@ fn read_junos(text: Str) -> Policy {
     }
   }
 
-  policy
+  policies.get(latest) else Policy {}
 }
 
 fn Policy.add(edit self, name: Str, added: Pattern) {
@@ -107,12 +113,17 @@ test "the routers have the traps that real ones do" {
   expect read_junos(wide).passes(route) and not read_junos(shadowed).passes(route)
 }
 
-fn expect_filters(model: Model) {
-  letter = Letter(model.form())
-  cisco = read_cisco(written(letter, :cisco) else panic("the letter isn't a draft"))
-  junos = read_junos(written(letter, :junos) else panic("the letter isn't a draft"))
+fn pasted_in_turn(forms: [Form], format: Format) -> Text {
+  forms.map(form => written(Letter(form), format) else panic("the letter isn't a draft")).join("\n")
+}
+
+fn expect_filters(model: Model, earlier: [Model] = []) {
+  (letter, all) = (Letter(model.form()), earlier + [model])
+  forms = all.map(it => it.form())
+  cisco = read_cisco(pasted_in_turn(forms, :cisco))
+  junos = read_junos(pasted_in_turn(forms, :junos))
   var routes = model.routes()
-  for entry in model.schedule() { routes.add(entry) }
+  for entry in all.flat_map(it => it.schedule()) { routes.add(entry) }
   for route in routes {
     is_permitted = model.permits(route)
     expect cisco_passes(cisco, route) == is_permitted
@@ -130,13 +141,24 @@ test "so do the filters of the extreme letters" {
   for model in extremes() { expect_filters(model) }
 }
 
-fn filter_for(form: Form, format: Format) -> Text {
-  written(Letter(form), format) else panic("the letter isn't a draft")
-}
-
 test "a newly withheld range doesn't pass on a router that has the older filter" {
   forms = [form_of(["198.18.0.0/20"], []), form_of(["198.18.0.0/20"], ["198.18.5.0/24"])]
   route = net_of("198.18.5.0/24")
-  expect not cisco_passes(read_cisco(forms.map(it => filter_for(it, :cisco)).join("\n")), route)
-  expect not read_junos(forms.map(it => filter_for(it, :junos)).join("\n")).passes(route)
+  expect not cisco_passes(read_cisco(pasted_in_turn(forms, :cisco)), route)
+  expect not read_junos(pasted_in_turn(forms, :junos)).passes(route)
+}
+
+test "a filter passes the same routes, whichever were pasted before it" (
+  sketch: Sketch,
+  stranger: Sketch,
+) {
+  model = sketch.model()
+  expect_filters(model, earlier: [
+    Model { ..model, withheld: [] },
+    Model { ..model, held: model.held[..1] },
+    Model { ..model, limits: Limits { ..model.limits, ipv4: 32 } },
+    Model { ..model, limits: Limits { ..model.limits, ipv6: 128 } },
+    stranger.model(),
+    model,
+  ])
 }
