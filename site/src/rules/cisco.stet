@@ -75,10 +75,13 @@ proof fn any_permit_will_do(permits: [Rule], last: Rule, route: Prefix) {
   claim passes(permits + [last], route) == any rule in permits { rule.matches(route) }
 }
 
-pub fn text(rules: [Rule]) -> Text { rules.map(line).join("\n") }
+pub fn text(rules: [Rule], name: Str) -> Text {
+  "! Apply {name} to the session, in place of any earlier letter's lists.\n"
+    + rules.map(rule => line(rule, name)).join("\n")
+}
 
-fn line(rule: Rule) -> Text {
+fn line(rule: Rule, name: Str) -> Text {
   command = if rule.prefix.family == :ipv4 { "ip" } else { "ipv6" }
   lengths = if rule.longest is some(length) { " le {length}" } else { "" }
-  "{command} prefix-list LOA {rule.action.name} {prefix_text(rule.prefix)}{lengths}"
+  "{command} prefix-list {name} {rule.action.name} {prefix_text(rule.prefix)}{lengths}"
 }

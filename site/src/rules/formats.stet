@@ -1,7 +1,10 @@
 // The letter as text to paste into a ticket, or as a filter for the carrier's router.
+import fnv
 import ./cisco
+import ./grant { Grant }
 import ./junos
 import ./letter { Letter }
+import ./notation { prefix_text }
 import ./prefix { Prefix }
 import ./wording {
   Clause, Item, date_text, entries, held_items, or_gap, totals, unread_lines, withheld_items,
@@ -21,14 +24,14 @@ pub fn written(letter: Letter, format: Format) -> Text? {
   // A filter passes just the routes that a trial permits, if it's given no origin and no day.
   claim if format == :cisco and result is some(text) {
     any rules: List<cisco.Rule> {
-      text == cisco.text(rules)
+      text == cisco.text(rules, filter_name(letter.grant))
         and every route: Prefix { cisco.passes(rules, route) == letter.grant.allows(route) }
     }
   }
 
   claim if format == :junos and result is some(text) {
     any terms: List<junos.Term> {
-      text == junos.text(terms)
+      text == junos.text(terms, filter_name(letter.grant))
         and every route: Prefix { junos.passes(terms, route) == letter.grant.allows(route) }
     }
   }
@@ -36,9 +39,16 @@ pub fn written(letter: Letter, format: Format) -> Text? {
   match format {
     :text => plain_text(letter)
     :cisco | :junos if letter.is_draft() => none
-    :cisco => cisco.text(cisco.rules_for(letter.grant))
-    :junos => junos.text(junos.terms_for(letter.grant))
+    :cisco => cisco.text(cisco.rules_for(letter.grant), filter_name(letter.grant))
+    :junos => junos.text(junos.terms_for(letter.grant), filter_name(letter.grant))
   }
+}
+
+// A router adds pasted lines to any filter that has the same name, and keeps that one's
+// permissions. So the name is a hash of what's permitted.
+fn filter_name(grant: Grant) -> Text {
+  permitted = "{grant.limits.ipv4} {grant.limits.ipv6} {grant.prefixes.map(prefix_text).join(" ")}"
+  "LOA-{fnv.hash_32(permitted).hex(8)}"
 }
 
 fn plain_text(letter: Letter) -> Text {

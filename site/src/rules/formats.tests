@@ -6,17 +6,19 @@ fn lines_of(format: Format) -> List<Text> {
 }
 
 expect lines_of(:cisco) == [
-  "ip prefix-list LOA permit 198.18.0.0/23 le 24",
-  "ip prefix-list LOA permit 198.18.2.0/24",
-  "ip prefix-list LOA deny 0.0.0.0/0 le 32",
-  "ipv6 prefix-list LOA deny ::/0 le 128",
+  "! Apply LOA-adac6049 to the session, in place of any earlier letter's lists.",
+  "ip prefix-list LOA-adac6049 permit 198.18.0.0/23 le 24",
+  "ip prefix-list LOA-adac6049 permit 198.18.2.0/24",
+  "ip prefix-list LOA-adac6049 deny 0.0.0.0/0 le 32",
+  "ipv6 prefix-list LOA-adac6049 deny ::/0 le 128",
 ]
 
 expect lines_of(:junos) == [
-  "set policy-options policy-statement LOA term ipv4 from route-filter 198.18.0.0/23 upto /24",
-  "set policy-options policy-statement LOA term ipv4 from route-filter 198.18.2.0/24 exact",
-  "set policy-options policy-statement LOA term ipv4 then accept",
-  "set policy-options policy-statement LOA then reject",
+  "# Apply LOA-adac6049 to the session, in place of any earlier letter's policy.",
+  "set policy-options policy-statement LOA-adac6049 term ipv4 from route-filter 198.18.0.0/23 upto /24",
+  "set policy-options policy-statement LOA-adac6049 term ipv4 from route-filter 198.18.2.0/24 exact",
+  "set policy-options policy-statement LOA-adac6049 term ipv4 then accept",
+  "set policy-options policy-statement LOA-adac6049 then reject",
 ]
 
 expect lines_of(:text).filter(line => line.starts_with("  ")) == [
@@ -41,8 +43,8 @@ test "the plain text has every clause's wording under its heading" {
 
 test "an IPv6 filter has the IPv6 limit" {
   grant = helpers.grant_of("2001:db8::/32", "")
-  expect cisco.text(cisco.rules_for(grant)).lines()[1]
-    == "ipv6 prefix-list LOA permit 2001:db8::/32 le 48"
-  expect junos.text(junos.terms_for(grant)).lines()[0]
-    == "set policy-options policy-statement LOA term ipv6 from route-filter 2001:db8::/32 upto /48"
+  expect cisco.text(cisco.rules_for(grant), filter_name(grant)).lines()[2]
+    == "ipv6 prefix-list LOA-d21a2e6a permit 2001:db8::/32 le 48"
+  expect junos.text(junos.terms_for(grant), filter_name(grant)).lines()[1]
+    == "set policy-options policy-statement LOA-d21a2e6a term ipv6 from route-filter 2001:db8::/32 upto /48"
 }

@@ -67,10 +67,11 @@ fn term_for(grant: Grant, family: Family) -> Term {
   Term { family, filters }
 }
 
-pub fn text(terms: [Term]) -> Text {
+pub fn text(terms: [Term], name: Str) -> Text {
   var settings = terms.flat_map(term_settings)
   settings.push("then reject")
-  settings.map(setting => "set policy-options policy-statement LOA {setting}").join("\n")
+  "# Apply {name} to the session, in place of any earlier letter's policy.\n"
+    + settings.map(setting => "set policy-options policy-statement {name} {setting}").join("\n")
 }
 
 fn term_settings(term: Term) -> List<Text> {

@@ -27,7 +27,8 @@ pub view CopyDialog(letter: Letter, on.close) {
         <code_view.Code text={text} title={@format.title} line_numbers={false} wrap/>
         if @format != :text {
           <p class="muted">
-            "This filter checks prefixes and their lengths, but not the origin or the dates."
+            "This filter checks prefixes and their lengths, but not the origin or the dates. "
+            "Its name changes with what it permits, so the carrier has to apply it in place of any earlier one."
           </p>
         }
       } else {

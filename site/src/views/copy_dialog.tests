@@ -7,7 +7,8 @@ test "a finished letter can be copied as a filter" {
   tab.click("Copy as…")
   tab.click(role(:tab, "Cisco IOS"))
   tab.click(css("[role=tabpanel] button"))
-  expect (tab.copied() else "").starts_with("ip prefix-list LOA permit 198.18.0.0/22 le 24\n")
+  expect (tab.copied() else "").lines()[1]
+    == "ip prefix-list LOA-c8dfef14 permit 198.18.0.0/22 le 24"
   tab.click("Close")
   expect not tab.is_visible(role(:dialog))
 }
