@@ -5,3 +5,8 @@ test "a mark or a margin with nothing after it isn't a note" {
 test "a note with no addresses is still a line" {
   expect is_whole_lines("# Acme") and pasted_lines("# Acme") == [Line { note: "Acme" }]
 }
+
+test "a word processor's line break ends a row" {
+  expect pasted_lines("198.18.1.0/24 # Acme\u{b}198.18.2.0/24 # Bolt")
+    == [Line { text: "198.18.1.0/24", note: "Acme" }, Line { text: "198.18.2.0/24", note: "Bolt" }]
+}

@@ -95,6 +95,13 @@ test "rows that end in a lone CR don't vanish into the first one's note" {
   expect printed_prefixes(tab) == ["198.18.3.0/24"] and tab.value("Note on range 2") == "Acme"
 }
 
+test "she's told when a second range in a pasted row has only become a note" {
+  tab = open_with("198.18.0.0/22", "198.18.0.0/24")
+  tab.paste("Range 1", "198.18.1.0/24\t198.18.2.0/24")
+  expect tab.texts(css(".caution"))
+    == ["The note on range 2 names 198.18.2.0/24, but a note withholds nothing."]
+}
+
 // The parts of a pasted row. Most of these addresses invite a correction.
 table Addresses | text: Str {
   prefix        | "198.18.1.0/24"
