@@ -1,4 +1,6 @@
+import ./form { Line }
 import ./helpers { form_of }
+import ./model { Sketch, net_around, width_of }
 
 fn messages(held: [Str], withheld: [Str], day: Date = helpers.today) -> List<Text> {
   cautions(Letter(form_of(held, withheld)), day).map(found => found.message)
@@ -22,4 +24,34 @@ test "a letter runs out after its last day" {
   expect messages([], [], day: Date { year: 2028, month: 1, day: 7 }).is_empty()
   expect messages([], [], day: Date { year: 2028, month: 1, day: 8 })
     == ["This letter ran out on 7 January 2028."]
+}
+
+table Phrase | before: Str            | after: Str {
+  alone      | ""                     | ""
+  column     | "Acme\t"               | "\tBolt"
+  listed     | "203.0.113/24,"        | ";x"
+  sentence   | "Café, and also\u{a0}" | "."
+  bracketed  | "("                    | ")"
+  heading    | ""                     | ": Bolt"
+}
+
+test "a range's note gets a caution just if it names something that clause 7 covers" (
+  sketch: Sketch,
+  phrase: Phrase,
+  pick: u8,
+) {
+  model = sketch.model()
+  routes = model.routes().keys()
+  route = routes[Int(pick) % routes.size]
+  host = net_around(route.first, width_of(route.first))
+  for (text, net) in [
+    ("{route}", route),
+    ("{host.first}", host),
+    ("{host.first}–{host.first}", host),
+  ] {
+    var form = model.form()
+    form.withheld.push(Line { note: "{phrase.before}{text}{phrase.after}" })
+    expect cautions(Letter(form), helpers.today).any(it => it.message.starts_with("The note"))
+      == model.schedule().any(entry => entry.overlaps(net))
+  }
 }
