@@ -1,11 +1,13 @@
 // Things that don't make the letter a draft, but that she probably didn't mean.
+import addr
 import time { Date }
+import unicode
 import ./amount { amount }
 import ./change { Change }
 import ./grant { Grant }
 import ./letter { Letter }
-import ./notation { prefix_text, range_text }
-import ./prefix { Family, covers, touches }
+import ./notation { from_addr, prefix_text, range_text }
+import ./prefix { Family, Prefix, covers, touches }
 import ./remainder { remainder }
 import ./wording { Clause, date_text }
 
@@ -15,7 +17,7 @@ pub data Caution { clause: Clause, message: Text, remedy: Remedy? = none }
 
 pub fn cautions(letter: Letter, today: Date) -> List<Caution> {
   grant = letter.grant
-  var found = overlapping_blocks(grant) + stray_ranges(grant)
+  var found = overlapping_blocks(grant) + stray_ranges(grant) + ranges_in_notes(letter)
   found.append(Family.all.filter_map(family => stranded_pieces(grant, family)))
   if grant.prefixes.is_empty() and not grant.held.is_empty() {
     found.push(Caution { clause: :withheld, message: "Everything that you hold is withheld." })
@@ -58,6 +60,33 @@ fn stray_ranges(grant: Grant) -> List<Caution> {
   }
 
   found
+}
+
+// A second range in a pasted row becomes its note, and is printed in clause 6 as if it were
+// withheld.
+fn ranges_in_notes(letter: Letter) -> List<Caution> {
+  var found = List<Caution>()
+  for at, line in letter.form.withheld {
+    named =
+      prefixes_in(line.note).first_where(it => touches(letter.grant.prefixes, it)) else continue
+    message = "The note on range {at + 1} names {prefix_text(named)}, but a note withholds nothing."
+    found.push(Caution { clause: :withheld, message })
+  }
+
+  found
+}
+
+// This is only for a caution, so it also takes a bare address or a misaligned prefix.
+fn prefixes_in(note: Str) -> List<Prefix> {
+  words = unicode.split_where(
+    note,
+    char => char is not '0'..='9' | 'a'..='z' | 'A'..='Z' | '.' | ':' | '/',
+  )
+  words.filter_map(word => {
+    unpunctuated = word.strip_suffix(".") else word.strip_suffix(":") else word
+    net = addr.parse_net_masked(word) else try addr.parse_net_masked(unpunctuated)
+    from_addr(net.first).widened(net.prefix_length)
+  })
 }
 
 fn stranded_pieces(grant: Grant, family: Family) -> Caution? {

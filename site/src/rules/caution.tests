@@ -55,3 +55,7 @@ test "a range's note gets a caution just if it names something that clause 7 cov
       == model.schedule().any(entry => entry.overlaps(net))
   }
 }
+
+expect prefixes_in("Rack 4/12, v1.2, 09:30, ::/129, 192.0.2.0/33 and 192.0.2.9/24.")
+    .map(prefix_text)
+  == ["192.0.2.0/24"]

@@ -1,4 +1,5 @@
 // Every way in which a form can be changed.
+import unicode
 import ./form { Field, Form, Line, Origin, Section }
 import ./grant { Ipv4Length, Ipv6Length }
 
@@ -51,9 +52,10 @@ pub fn is_whole_lines(text: Str) -> Bool {
   lines.size > 1 or lines.any(line => not line.note.is_blank())
 }
 
-// A lone CR ends a row too, or the rows after it would vanish into a note.
+// Every kind of line break ends a row, or the rows after it would vanish into a note.
 fn pasted_lines(text: Str) -> List<Line> {
-  text.replace("\r", "\n").lines().filter(row => not row.is_blank()).map(row => line_of(row.trim()))
+  rows = unicode.split_where(text, char => char is '\n'..='\r' | '\u{85}' | '\u{2028}' | '\u{2029}')
+  rows.filter(row => not row.is_blank()).map(row => line_of(row.trim()))
 }
 
 const note_marks = ascii_set("#\t")
