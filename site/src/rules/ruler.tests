@@ -40,3 +40,13 @@ test "only fine hatching is enlarged, with its neighbors" {
   expect enlarged("2001:db8::/32", "2001:db8:1::/48 2001:db8:9::/48 2001:db8:ffff::/48")
     == ["2001:db8::/44", "2001:db8:fff8::/45"]
 }
+
+test "a sliver of permission between hatching is enlarged until it can be read" {
+  withheld = "2001:db8::-2001:db8:4:ffff:ffff:ffff:ffff:ffff 2001:db8:6::-2001:db9::"
+  expect enlarged("2001:db8::/32", withheld).has("2001:db8::/45")
+}
+
+test "a block isn't its own enlargement" {
+  withheld = List.filled_by(8, at => "198.18.{at * 8 + 1}.0/24").join(" ")
+  expect enlarged("198.18.0.0/18", withheld) == ["198.18.0.0/19", "198.18.32.0/19"]
+}
