@@ -1,9 +1,10 @@
 // Follows letters of any size, in both families, from typed text to printed text, and compares them
 // with the model.
-import addr { Net }
+import addr { Addr, Net }
 import big { Nat }
+import ./grant { Limits }
 import ./letter { Letter }
-import ./model { Model, Sketch, extremes, net_around, width_of }
+import ./model { Gap, Model, Sketch, extremes, net_around, width_of }
 import ./notation { prefix_text }
 import ./prefix { Prefix }
 import ./ruler { details, place, stretches }
@@ -16,6 +17,19 @@ test "a trial cites what the model does" (sketch: Sketch) { expect_trials(sketch
 
 test "every ruler is hatched where the model permits nothing" (sketch: Sketch) {
   expect_rulers(sketch.model())
+}
+
+// A sketch seldom leaves a sliver, so this gives or withholds single /24s of a /16.
+test "so is the ruler of a finely cut block" (thirds: List<u8>, are_withheld: Bool) {
+  block = net_around(:v4(0), 16)
+  picked = thirds.map(third => net_around(:v4(u32(third) * 256), 24))
+  model = less(block, picked)
+  expect_rulers(if are_withheld { model } else { less(block, model.schedule()) })
+}
+
+fn less(block: Net, nets: [Net]) -> Model {
+  withheld = nets.map(net => Gap { first: net.first, last: net.last() })
+  Model { held: [block], withheld, limits: Limits {} }
 }
 
 test "the extreme letters agree with the model" {
@@ -101,7 +115,37 @@ fn expect_rulers(model: Model) {
       expect net_of(block).contains_net(net_of(detail))
       expect_ruler(model, letter, detail)
     }
+
+    expect_enlargements(model, letter, block)
   }
+}
+
+// Whether the net takes up at least a thirty-second of the ruler.
+fn is_legible(net: Net, ruler: Net) -> Bool {
+  ruler.overlaps(net) and net.prefix_length <= ruler.prefix_length + 5
+}
+
+fn expect_enlargements(model: Model, letter: Letter, block: Prefix) {
+  (whole, enlarged) = (net_of(block), details(letter.grant, block).map(net_of))
+  thin = stretches(letter.grant, block).filter(it => not is_legible(net_of(it.part), whole))
+
+  // Each enlargement shows something that the block's ruler can't.
+  expect enlarged.size <= 4
+  for ruler in enlarged { expect thin.any(it => is_legible(net_of(it.part), ruler)) }
+  for stretch in thin.filter(it => it.is_hatched()) {
+    expect enlarged.size == 4 or enlarged.any(ruler => ruler.contains_net(net_of(stretch.part)))
+  }
+
+  // Each unbroken run of permission can be read somewhere, or else four of the thin ones can.
+  var runs = List<List<Net>>(), next: Addr? = none
+  for net in model.schedule().filter(it => it.overlaps(whole) and model.permits(it)) {
+    if next == net.first { runs[runs.size - 1].push(net) } else { runs.push([net]) }
+    next = net.last().next()
+  }
+
+  slivers = runs.filter(run => not run.any(net => is_legible(net, whole)))
+  shown = slivers.count(run => run.any(net => enlarged.any(ruler => is_legible(net, ruler))))
+  expect shown >= min(slivers.size, 4)
 }
 
 // The stretches run from one end of the area to the other, each drawn to scale.
