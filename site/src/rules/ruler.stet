@@ -105,18 +105,51 @@ pub fn divisions(area: Prefix, halvings: Size) -> List<Prefix> {
 // A stretch that's more halvings than this below its ruler is too thin to read.
 const readable_halvings = 5
 
-// More would bury the letter. Every thin stretch still shows on the block's own ruler, as a line.
+fn is_readable(part: Prefix, ruler: Prefix) -> Bool {
+  ruler.contains(part) and part.length() <= ruler.length() + readable_halvings
+}
+
+// More would bury the letter. Thin hatching still shows on the block's own ruler, as a line.
 const max_details = 4
 
-// The parts of a block to draw again on rulers of their own, since their hatching is too fine.
+// The parts of a block to draw again on rulers of their own, since they're too finely divided.
 pub fn details(grant: Grant, block: Prefix) -> List<Prefix> {
   require covers(grant.held, block)
 
-  surroundings = stretches(grant, block)
-    .filter(it => it.is_hatched() and it.part.length() > block.length() + readable_halvings)
-    .map(thin => thin.part.widened(thin.part.length() - 3))
+  all = stretches(grant, block)
+  thin = all.filter(it => it.is_hatched() and not is_readable(it.part, block)).map(it => it.part)
+  around_hatching = remainder(thin.map(surroundings), []).flat_map(area => cut_to_show(area, thin))
 
-  var joined = remainder(surroundings, [])
-  joined.truncate(max_details)
-  joined
+  // Permission comes first, since hatching may hide it altogether.
+  var chosen = List<Prefix>()
+  for part in widest_of_each_plain_run(all) {
+    if is_readable(part, block) or chosen.any(area => is_readable(part, area)) { continue }
+    chosen.push(
+      around_hatching.first_where(area => is_readable(part, area)) else surroundings(part)
+    )
+  }
+
+  chosen.append(around_hatching.filter(area => not chosen.has(area)))
+  chosen.truncate(max_details)
+  chosen.sorted_by(area => area.bits)
+}
+
+fn surroundings(thin: Prefix) -> Prefix { thin.widened(thin.length() - 3) }
+
+// Halves an area that's made of the parts' surroundings, until one can be read in each piece.
+fn cut_to_show(area: Prefix, parts: [Prefix]) -> List<Prefix> {
+  if parts.any(part => is_readable(part, area)) { return [area] }
+  cut_to_show(area.half(false), parts) + cut_to_show(area.half(true), parts)
+}
+
+fn widest_of_each_plain_run(all: [Stretch]) -> List<Prefix> {
+  var widest = List<Prefix>()
+  for at, stretch in all {
+    if stretch.is_hatched() { continue }
+    if at == 0 or all[at - 1].is_hatched() { widest.push(stretch.part) }
+    edit best = widest[widest.size - 1]
+    if stretch.part.length() < best.length() { best = stretch.part }
+  }
+
+  widest
 }
