@@ -7,6 +7,10 @@ pub const asn_advice = "Write an AS number from 1 to 4294967294, such as AS64500
 
 // Reads "AS64500" or "64500".
 pub fn read_asn(text: Str) -> Asn? {
+  claim every number: Asn {
+    if text == "{number}" or text == "AS{number}" { result == number }
+  }
+
   upper = text.trim().upper_ascii()
   digits = upper.strip_prefix("AS") else upper
   Asn.of(try digits.trim().parse_digits(10))
