@@ -23,7 +23,7 @@ pub view Schedule(grant: Grant) {
       view body() {
         // A row is known by its prefix, so renumbering it doesn't redraw its other cells.
         for at, entry in @rows key entry.prefix {
-          row = @table.row_at(at) else continue
+          row = @table.row_at(at) else panic("the table has a row for each entry")
           <data_table.TableRow
             table={@table}
             index={at}
