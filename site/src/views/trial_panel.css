@@ -7,7 +7,7 @@
 }
 
 .fields { display: grid; grid-template-columns: minmax(0, 1fr) 8rem 10.5rem; gap: 0.5rem }
-input { width: 100%; min-width: 0; background: #0e171e; font-family: var(--mono) }
+.fields :global(input) { width: 100%; min-width: 0; background: #0e171e; font-family: var(--mono) }
 
 /* Room is kept for the answer, so that a ruler doesn't move from under the pointer that clicks it. */
 .answer {
