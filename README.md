@@ -13,9 +13,24 @@ server, and keeps one letter in the browser's storage.
     stet test --scripts  # also checks pixels, in a full Chromium that has its PDF viewer
     stet release         # writes the site to site/dist
 
+## Questions for the owner
+
+- **Should a likely slip in a withheld range make a draft?** One that misses your blocks, such as
+  `198.81.5.0/24` for `198.18.5.0/24`, or one that's only in a note, gets a caution. The letter is
+  still ready to sign, and grants the customer's addresses. A draft would be safer, but would also
+  stop a letter in which that's meant.
+- **Should a draft's trial ever say "Permitted"?** While a withheld range can't be read, a route
+  inside it is permitted, with a warning that the answer may change. It could give no verdict.
+- **Are four enlargements enough for a block?** A fifth sliver of permission may be hidden by the
+  hatching beside it, and then only clause 7 shows it. More would make the letter longer.
+- **Is one saved letter enough?** A letter to a second carrier replaces the first, and there's no
+  file to keep. A browser that's killed may also lose the last minute's edits.
+
 ## Using it
 
-- Edit the sample, or choose another under **Start from**. **Undo** takes back any change.
+- Edit the sample, or choose another under **Start from**, which asks before it replaces your work.
+  **Undo** takes back a change, or all that you typed on one visit to a field. It forgets its steps
+  when the page is reloaded, or when another tab changes the letter.
 - A block is a prefix, such as `198.18.0.0/20`. A withheld range is a prefix, or any
   `first - last`. You can paste a list of either, one to a row, with a note after a `#` or a tab.
   The rows fill an empty line, or go below one that's in use. One row with a note is taken in the
@@ -23,6 +38,9 @@ server, and keeps one letter in the browser's storage.
 - **Try an announcement** by typing a prefix or clicking a ruler. The clause that decides it is
   quoted and highlighted. Its origin and its day are checked too, if you fill them in.
 - **Print** the letter, or use **Copy as…** for plain text, or a Cisco IOS or Junos prefix filter.
+  A filter's name, such as `LOA-1f0c93ab`, is a hash of what it permits, so that pasting it doesn't
+  add to an older one. **The carrier has to apply it in place of the older one,** as its first line
+  says.
 
 ## Where the brief left a choice
 
@@ -34,11 +52,12 @@ server, and keeps one letter in the browser's storage.
   sheet, and has no router filter.
 - **An address with no length is refused,** and not taken for a single host. Spaces around a prefix
   are ignored, and the letter prints IPv6 in its standard spelling.
-- A missing name, a bad AS number, a missing or backward date, or having no blocks also makes a
-  draft. Overlapping blocks, a range outside your blocks, withholding everything and a term that has
-  run out only get a caution.
-- Hatching is drawn at least four pixels wide, so it may hide a thinner neighbor. Up to four such
-  places in each block are drawn again, enlarged.
+- A missing or invisible name, a bad AS number, a missing or backward date, or having no blocks also
+  makes a draft. Overlapping blocks, a range outside your blocks, a range whose note names addresses
+  in clause 7, withholding everything and a term that has run out only get a caution.
+- Hatching is drawn at least four pixels wide, so it may hide a thinner neighbor. Up to four finely
+  divided places in each block are drawn again, enlarged. Thin permission is chosen before thin
+  hatching.
 - **In clause 7, each item number and each prefix stands whole on one line,** on paper and in a window
   of about 1,200 pixels or more. The other columns give way, so one very long prefix makes the rows
   taller. In a narrower window, a prefix that can't fit breaks after a colon. The letter's other
@@ -53,25 +72,28 @@ They rely on Stet's libraries for how an address or a date is spelled, and for w
 | Rule | What's proved | Where the proof stops | Files |
 |-|-|-|-|
 | Nothing is silently corrected | A block or a withheld range is accepted just if it's well written, and is read as it was typed. A `first - last` range has just the addresses whose numbers are from one end to the other. The letter uses just the lines that were accepted. | It starts from a line's text. Typing, pasting and saving come before that. | notation, bit_order, letter |
-| A mistake keeps it a draft | A letter is finished just if it has a block, every line with something on it was accepted, and its names, AS numbers and dates are in order. A draft has no router filter. | Reading an AS number, and drawing the stamp. | letter, formats |
+| A mistake keeps it a draft | A letter is finished just if it has a block, every line with something on it was accepted, each name has a character that isn't a space, a control or one that Unicode calls ignorable, and its AS numbers and dates are in order. An AS number that's written like `AS64500` or `64500` is read as itself. A draft has no router filter. | Reading or refusing any other AS number, and drawing the stamp. | letter, asn, formats |
 | The prefixes are exact | An address is in the list just if it's held and not withheld. No two entries overlap, and no other list of the same addresses is shorter. | The order of the entries. | grant, remainder, fewest, range |
 | The printed lists agree | Clauses 5, 6 and 7 have one numbered item for each block, range and entry, whose text spells it. An entry is flagged as too small just if it can't be announced. | The notes, the totals, and clause 7's last three columns. | wording, notation |
-| Trial answers agree | A trial gets a verdict just if it can be read. The route that was typed is permitted just if all its addresses are held and not withheld, it's within its family's limit, any origin that's given is the letter's, and any day is in its term. None with a withheld address is ever permitted. The clause and the item that are cited do permit or exclude it. | Reading an AS number, the sentence that gives the reason, and the clause's own words. If several clauses exclude a route, it doesn't say which is cited. | trial, grant |
-| Rulers agree | Every address of a block is in one of its ruler's stretches. It's marked for hatching just if no permitted route has it, and as withheld just if it is. The entry or range that a stretch names has all of it. | Placing, labeling and drawing the stretches. | ruler |
-| Filters agree | The Cisco and Junos filters pass just the routes that a trial permits when it's given no origin or day. | It's about a filter's rules, before they're written as text. How a router applies them is our own account, at the top of each file. | cisco, junos, formats |
+| Trial answers agree | A trial gets a verdict just if it can be read. The route that was typed is permitted just if all its addresses are held and not withheld, it's within its family's limit, any origin that's given is the letter's, and any day is in its term. None with a withheld address is ever permitted. The clause and the item that are cited do permit or exclude it. | Getting the text from the fields, reading an oddly written AS number, the sentence that gives the reason, and the clause's own words. If several clauses exclude a route, it doesn't say which is cited. | trial, grant |
+| Rulers agree | Every address of a block is in one of its ruler's stretches. It's marked for hatching just if no permitted route has it, and as withheld just if it is. The entry or range that a stretch names has all of it. | Placing, labeling and drawing the stretches, and choosing which to enlarge. | ruler |
+| Filters agree | The Cisco and Junos filters pass just the routes that a trial permits when it's given no origin or day. | It's about a filter's rules, before they're named and written as text. How a router applies them is our own account, at the top of each file. | cisco, junos, formats |
 
 **The rest is only tested.**
 
-- The order of the entries, their other columns, the totals, a trial's reason and the place of each
-  stretch. full_size.tests compares these with a plain model, on generated letters of any size in
-  both families, and on some extreme ones. agreement.tests tries every route in one IPv4 /27.
-- The filters' text. routers.tests loads it on two model routers, for the same letters. It hasn't
-  been loaded on a real one. **A filter takes it that the router has nothing named LOA yet:** pasted
-  over an older one, it leaves the older one's permissions in place.
+- The order of the entries, their other columns, the totals, a trial's reason, the place of each
+  stretch and what's enlarged. full_size.tests compares these with a plain model, on generated
+  letters of any size in both families, and on some extreme ones. agreement.tests tries every route
+  in one IPv4 /27.
+- The filters' text. routers.tests loads it on two model routers, for the same letters, both alone
+  and after other letters' filters. It hasn't been loaded on a real one. Two different filters have
+  about one chance in four billion of sharing a name.
 - The hatching. test/hatching.mjs reads one letter's rulers back from their pixels, on a desktop, on
   a phone, in dark mode and in high contrast, and in A4 and US Letter PDFs printed from each with
   backgrounds off. test/watermark.mjs looks for a draft's mark on each sheet.
-- The wording, the notes, the cautions, and reading AS numbers. No lawyer has read the wording.
+- That a printout is the same whatever is open on the screen, which test/printout.mjs tries.
+- The wording, the notes, the cautions, and refusing bad AS numbers. No lawyer has read the
+  wording.
 - All else that the page draws and does, including the stamp, saving and Undo. Page tests read those
   back.
 - Where lines break, and that nothing overflows. paper.tests measures that in Chromium, at the widths
