@@ -1,4 +1,4 @@
-import ./form { Line }
+import ./form { Form, Line }
 import ./helpers { form_of }
 import ./model { Sketch, net_around, width_of }
 
@@ -24,6 +24,26 @@ test "a letter runs out after its last day" {
   expect messages([], [], day: Date { year: 2028, month: 1, day: 7 }).is_empty()
   expect messages([], [], day: Date { year: 2028, month: 1, day: 8 })
     == ["This letter ran out on 7 January 2028."]
+}
+
+fn about_blocks(form: Form) -> List<Text> {
+  cautions(Letter(form), helpers.today)
+    .map(it => it.message)
+    .filter(it => it.contains("your blocks"))
+}
+
+test "a range gets a caution just if it's partly outside blocks that can all be read" (
+  sketch: Sketch,
+) {
+  model = sketch.model()
+  form = model.form()
+  expect about_blocks(form) == model.withheld
+    .filter(gap => model.is_partly_outside(gap))
+    .map(gap => "{gap.text()} reaches beyond your blocks.")
+  expect about_blocks(Form { ..form, held: [] }) == []
+  for unreadable in [Line { text: "198.18.1.0/20" }, Line { note: "South" }] {
+    expect about_blocks(Form { ..form, held: form.held + [unreadable] }) == []
+  }
 }
 
 table Phrase | before: Str            | after: Str {

@@ -6,7 +6,7 @@ import ./asn { Asn, asn_advice, read_asn }
 import ./form { Field, Form, Line, Section }
 import ./grant { Grant }
 import ./notation { Mistake, read_prefix, read_range, spells_prefix, spells_range }
-import ./prefix { Address, Prefix }
+import ./prefix { Address, Prefix, covers }
 import ./range { Range }
 
 // `at` is the line's position in its section.
@@ -34,6 +34,11 @@ pub type Letter {
   // Nothing that she typed as withheld is ever granted.
   claim every route: Prefix {
     if @grant.allows(route) { is_clear_of_withheld(@form, route) }
+  }
+  // A letter that can be signed never prints a range that takes nothing from her blocks.
+  claim every range in @grant.withheld {
+    @problems.size > 0
+      or any address: Address { range.has(address) and covers(@grant.held, address) }
   }
 
 // Whether the route has no address of any range that's typed in the form.

@@ -1,4 +1,5 @@
 import ./helpers { form_of, today }
+import ./model { Sketch }
 import ./samples { Sample }
 
 fn spots(form: Form) -> List<Spot> { Letter(form).problems.map(problem => problem.spot) }
@@ -60,4 +61,22 @@ test "the holder needs an AS number only to originate, but it can't be a bad one
 test "a name that can't be seen is missing" {
   field = each(Field.holder_name, Field.carrier_name, Field.signer)
   expect spots(with_text(field, each("\u{200b}", " \u{200e} ", "\u{ad}"))) == [:field(field)]
+}
+
+test "each range that misses her blocks is one thing to fix, once they can all be read" (
+  sketch: Sketch,
+) {
+  model = sketch.model()
+  var form = model.form(), outside = List<Spot>()
+  form.held.push(Line {})
+  form.withheld.insert(0, Line {})
+  for at, gap in model.withheld {
+    if model.is_outside(gap) { outside.push(:line(:withheld, at + 1)) }
+  }
+
+  expect spots(form) == outside
+  expect spots(Form { ..form, held: [Line {}] }) == [:line(:held, 0)]
+  for unreadable in [Line { text: "198.18.1.0/20" }, Line { note: "South" }] {
+    expect spots(Form { ..form, held: [unreadable] + form.held }) == [:line(:held, 0)]
+  }
 }

@@ -41,6 +41,14 @@ pub fn Model.limit(self, address: Addr) -> Int {
   if address is :v4(_) { @limits.ipv4 } else { @limits.ipv6 }
 }
 
+pub fn Model.is_outside(self, gap: Gap) -> Bool { not @held.any(block => gap.meets(block)) }
+
+// Whether the gap has addresses in her blocks, and others too.
+pub fn Model.is_partly_outside(self, gap: Gap) -> Bool {
+  inside = @edges().filter(edge => gap.meets(net_around(edge, width_of(edge))))
+  not @is_outside(gap) and inside.any(edge => not @held.any(block => block.contains_exact(edge)))
+}
+
 // Walks through the net from the end of one block to the end of the next.
 fn Model.is_held(self, net: Net) -> Bool {
   var next = net.first
