@@ -1,6 +1,9 @@
-// What to tell someone whose prefix or range couldn't be read.
+// What to tell someone who has a block or a range to fix.
 import ./notation { Mistake, address_text, prefix_text, span_text }
 import ./prefix { Address, Prefix }
+
+pub const outside_advice =
+  "This range is outside your blocks, so it withholds nothing. Correct it or remove it."
 
 pub fn explain(mistake: Mistake) -> Text {
   match mistake {

@@ -5,7 +5,7 @@ import unicode
 import ./amount { amount }
 import ./change { Change }
 import ./grant { Grant }
-import ./letter { Letter }
+import ./letter { Letter, are_blocks_known }
 import ./notation { from_addr, prefix_text, range_text }
 import ./prefix { Family, Prefix, covers, touches }
 import ./remainder { remainder }
@@ -17,7 +17,7 @@ pub data Caution { clause: Clause, message: Text, remedy: Remedy? = none }
 
 pub fn cautions(letter: Letter, today: Date) -> List<Caution> {
   grant = letter.grant
-  var found = overlapping_blocks(grant) + stray_ranges(grant) + ranges_in_notes(letter)
+  var found = overlapping_blocks(grant) + overhanging_ranges(letter) + ranges_in_notes(letter)
   found.append(Family.all.filter_map(family => stranded_pieces(grant, family)))
   if grant.prefixes.is_empty() and not grant.held.is_empty() {
     found.push(Caution { clause: :withheld, message: "Everything that you hold is withheld." })
@@ -44,19 +44,17 @@ fn overlapping_blocks(grant: Grant) -> List<Caution> {
   found
 }
 
-// A range that misses the blocks is often a slip that leaves the real range unprotected.
-fn stray_ranges(grant: Grant) -> List<Caution> {
+// A range that's wholly outside the blocks makes a draft instead.
+fn overhanging_ranges(letter: Letter) -> List<Caution> {
+  if not are_blocks_known(letter.form) { return [] }
+  grant = letter.grant
   all_held = remainder(grant.held, [])
   var found = List<Caution>()
   for at, pieces in grant.withheld_pieces {
     if pieces.all(piece => covers(all_held, piece)) { continue }
-    how = if pieces.any(piece => touches(grant.held, piece)) {
-      "reaches beyond your blocks"
-    } else {
-      "is outside your blocks, so it withholds nothing"
-    }
-
-    found.push(Caution { clause: :withheld, message: "{range_text(grant.withheld[at])} {how}." })
+    if not pieces.any(piece => touches(grant.held, piece)) { continue }
+    message = "{range_text(grant.withheld[at])} reaches beyond your blocks."
+    found.push(Caution { clause: :withheld, message })
   }
 
   found

@@ -13,7 +13,6 @@ expect messages(["198.18.0.0/22"], ["198.18.1.0/24"]).is_empty()
 
 expect messages(["198.18.1.0/24", "198.18.0.0/22"], ["198.81.1.0/24", "198.18.3.0-198.18.4.0"]) == [
   "198.18.0.0/22 overlaps 198.18.1.0/24. What they share counts once.",
-  "198.81.1.0/24 is outside your blocks, so it withholds nothing.",
   "198.18.3.0 – 198.18.4.0 reaches beyond your blocks.",
 ]
 

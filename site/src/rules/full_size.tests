@@ -43,7 +43,7 @@ test "the extreme letters agree with the model" {
 
 fn expect_lists(model: Model) {
   (letter, schedule) = (Letter(model.form()), model.schedule())
-  expect not letter.is_draft()
+  expect letter.is_draft() == model.withheld.any(gap => model.is_outside(gap))
   expect held_items(letter).map(item => item.text) == model.held.map(net => "{net}")
   expect withheld_items(letter).map(item => item.text) == model.withheld.map(gap => gap.text())
   expect entries(letter.grant).map(row => "{row.prefix}, {row.span}, {row.terms}")

@@ -1,7 +1,7 @@
 // Reads a form, and finds the problems that keep its letter a draft.
 import time { Date }
 import unicode
-import ./advice { explain, suggest }
+import ./advice { explain, outside_advice, suggest }
 import ./asn { Asn, asn_advice, read_asn }
 import ./form { Field, Form, Line, Section }
 import ./grant { Grant }
@@ -54,10 +54,16 @@ pub spec fn is_clear_of_withheld(form: Form, route: Prefix) -> Bool {
 
 pub spec fn is_bare(line: Line) -> Bool { line.text.is_blank() and line.note.is_blank() }
 
+pub spec fn takes_from(blocks: [Prefix], line: Line) -> Bool {
+  range_on(line) is some(range)
+    and any address: Address { range.has(address) and covers(blocks, address) }
+}
+
 pub spec fn is_finished(form: Form) -> Bool {
+  blocks = form.held.filter_map(line => block_on(line))
   (any line in form.held { block_on(line) is not none })
     and (every line in form.held { is_bare(line) or block_on(line) is not none })
-    and (every line in form.withheld { is_bare(line) or range_on(line) is not none })
+    and (every line in form.withheld { is_bare(line) or takes_from(blocks, line) })
     and has_parties(form)
     and has_dates(form)
 }
@@ -92,7 +98,12 @@ pub fn Letter.new(form: Form) -> Letter {
 
   held = form.held.filter_map(line => block_on(line))
   withheld = form.withheld.filter_map(line => range_on(line))
-  problems = line_problems(form, :held) + line_problems(form, :withheld) + field_problems(form)
+  problems =
+    line_problems(form, :held, held) + line_problems(form, :withheld, held) + field_problems(form)
+  prove every range in withheld {
+    any line in form.withheld { not is_bare(line) and range_on(line) == range }
+  }
+
   Letter { form, grant: Grant(held, withheld, form.limits), problems }
 }
 
@@ -140,7 +151,20 @@ pub fn mistake_on(line: Line, section: Section) -> Mistake? {
   none
 }
 
-fn line_problems(form: Form, section: Section) -> List<Problem> {
+// Until she has a block, and each one can be read, a range that seems to be outside may be right.
+pub fn are_blocks_known(form: Form) -> Bool {
+  form.held.any(line => not line.is_unused())
+    and form.held.all(line => line.is_unused() or block_on(line) is not none)
+}
+
+// A range that misses the blocks is often a slip that leaves the real range unprotected.
+fn misses(line: Line, blocks: [Prefix]) -> Bool {
+  claim result == (range_on(line) is not none and not takes_from(blocks, line))
+
+  range_on(line) is some(range) and not blocks.any(block => range.overlaps(block))
+}
+
+fn line_problems(form: Form, section: Section, blocks: [Prefix]) -> List<Problem> {
   claim every line in form.lines(section) {
     line.is_unused() or mistake_on(line, section) is none or result.size > 0
   }
@@ -148,22 +172,25 @@ fn line_problems(form: Form, section: Section) -> List<Problem> {
   claim result.is_empty()
     == ((section == :withheld or any line in form.held { not line.is_unused() })
       and every line in form.lines(section) {
-        line.is_unused() or mistake_on(line, section) is none
+        line.is_unused()
+          or (mistake_on(line, section) is none
+            and not (section == :withheld and are_blocks_known(form) and misses(line, blocks)))
       })
 
   if section == :held and form.held.all(line => line.is_unused()) {
     return [Problem { spot: :line(:held, 0), message: "List at least one block." }]
   }
 
+  must_meet_blocks = section == :withheld and are_blocks_known(form)
   var problems = List<Problem>()
   for at, line in form.lines(section) {
     if line.is_unused() { continue }
-    mistake = mistake_on(line, section) else continue
-    problems.push(Problem {
-      spot: :line(section, at),
-      message: explain(mistake),
-      fixes: suggest(mistake),
-    })
+    spot: Spot = :line(section, at)
+    if mistake_on(line, section) is some(mistake) {
+      problems.push(Problem { spot, message: explain(mistake), fixes: suggest(mistake) })
+    } else if must_meet_blocks and misses(line, blocks) {
+      problems.push(Problem { spot, message: outside_advice })
+    }
   }
 
   problems

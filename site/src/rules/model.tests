@@ -43,6 +43,11 @@ pub fn Model.limit(self, address: Addr) -> Int {
 
 pub fn Model.is_outside(self, gap: Gap) -> Bool { not @held.any(block => gap.meets(block)) }
 
+// The same letter, less the gaps that would make it a draft. It permits the same routes.
+pub fn Model.finished(self) -> Model {
+  Model { ..self, withheld: @withheld.filter(gap => not @is_outside(gap)) }
+}
+
 // Whether the gap has addresses in her blocks, and others too.
 pub fn Model.is_partly_outside(self, gap: Gap) -> Bool {
   inside = @edges().filter(edge => gap.meets(net_around(edge, width_of(edge))))

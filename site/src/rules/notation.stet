@@ -74,6 +74,8 @@ pub fn read_range(text: Str) -> Range fails Mistake {
     if spells_range(text, range) { succeeds and result == range }
   }
 
+  claim if text.is_blank() { fails }
+
   // The harm to rule out is a line that's accepted, and yet protects less than she typed.
   claim if succeeds { result.has(result.first) and result.has(result.last) }
   claim every host: Addr {
@@ -86,6 +88,7 @@ pub fn read_range(text: Str) -> Range fails Mistake {
     }
   }
 
+  proof a_dash_is_not_blank(text)
   (front, some(back)) = text.replace("–", "-").cut('-') else {
     whole = read_prefix(text)
     return Range { first: whole.first(), last: whole.last() }
@@ -95,6 +98,15 @@ pub fn read_range(text: Str) -> Range fails Mistake {
   if first.family != last.family { fail :mixed_families }
   if last.bits < first.bits { fail :backward(first, last) }
   Range { first, last }
+}
+
+proof fn a_dash_is_not_blank(text: Str) {
+  claim if text.is_blank() { text.replace("–", "-") == text and not text.has('-') }
+
+  if text.find_bytes("–") is some(at) {
+    utf8_chars_cut(text, at)
+    prove utf8_chars(text.bytes[at..])[0] == 0x2013
+  }
 }
 
 fn read_address(text: Str) -> Address fails Mistake {

@@ -23,6 +23,17 @@ pub spec fn Range.has(self, address: Address) -> Bool {
     and not is_before(@last, address)
 }
 
+pub fn Range.overlaps(self, prefix: Prefix) -> Bool {
+  claim result == any address: Address { @has(address) and prefix.contains(address) }
+
+  // If they share any address, one of them starts inside the other.
+  if prefix.contains(@first) { return @first.bits <= @last.bits }
+  has_start =
+    @first.family == prefix.family and @first.bits < prefix.bits and prefix.bits <= @last.bits
+  prove if has_start { @has(prefix.first()) and prefix.contains(prefix.first()) }
+  has_start
+}
+
 // The prefixes that the range is made of.
 pub fn Range.pieces(self) -> List<Prefix> {
   claim every address: Address { covers(result, address) == @has(address) }

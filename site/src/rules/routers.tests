@@ -119,7 +119,7 @@ fn pasted_in_turn(forms: [Form], format: Format) -> Text {
 
 fn expect_filters(model: Model, earlier: [Model] = []) {
   (letter, all) = (Letter(model.form()), earlier + [model])
-  forms = all.map(it => it.form())
+  forms = all.map(it => it.finished().form())
   cisco = read_cisco(pasted_in_turn(forms, :cisco))
   junos = read_junos(pasted_in_turn(forms, :junos))
   var routes = model.routes()
