@@ -141,11 +141,65 @@ test "rows that end in a lone CR don't vanish into the first one's note" {
   expect printed_prefixes(tab) == ["198.18.3.0/24"] and tab.value("Note on range 2") == "Acme"
 }
 
-test "she's told when a second range in a pasted row has only become a note" {
-  tab = open_with("198.18.0.0/22", "198.18.0.0/24")
-  tab.paste("Range 1", "198.18.1.0/24\t198.18.2.0/24")
+const note_advice =
+  "A note can't begin with an address. Give the address its own line, or reword the note."
+
+test "a second range in a pasted row stays a note, and makes a draft until it has its own line" {
+  tab = open_saved(form_of(["198.18.0.0/20"], [""]))
+  tab.paste("Range 1", "198.18.5.0/24\t198.18.9.0/24")
+  expect badges(tab) == ["Draft: 1 thing to fix"] and is_stamped(tab)
+  expect tab.texts(css(".line-withheld .complaint")) == [note_advice]
+  expect shown_lines(tab, :withheld) == [Line { text: "198.18.5.0/24", note: "198.18.9.0/24" }]
+  tab.type("Try an announcement", "198.18.5.0/24")
+  expect tab.texts(css(".decision strong")) == ["Excluded by clause 6.1"]
+
+  tab.type("Note on range 1", "")
+  tab.click("Add a range")
+  tab.type("Range 2", "198.18.9.0/24")
+  expect badges(tab) == ["Ready to sign"]
+  expect printed_prefixes(tab) == [
+    "198.18.0.0/22", "198.18.4.0/24", "198.18.6.0/23", "198.18.8.0/24", "198.18.10.0/23",
+    "198.18.12.0/22",
+  ]
+}
+
+test "a second block in a pasted row stays a note, and makes a draft" {
+  tab = open_saved(form_of([""], []))
+  tab.paste("Block 1", "198.18.0.0/20\t2001:db8::/32")
+  expect badges(tab) == ["Draft: 1 thing to fix"] and is_stamped(tab)
+  expect tab.texts(css(".line-held .complaint")) == [note_advice]
+  expect printed_prefixes(tab) == ["198.18.0.0/20"]
+}
+
+test "a typed note makes a draft only if it begins with an address" {
+  tab = open_with("198.18.0.0/20", "198.18.5.0/24")
+  for note in [
+    "198.18.9.1/24",
+    "198.18.9.0-198.18.9.255",
+    "203.0.113.1, their gateway",
+    "  2001:db8:9::/48 Clinic",
+  ] {
+    tab.type("Note on range 1", note)
+    expect badges(tab) == ["Draft: 1 thing to fix"] and tab.value("Note on range 1") == note
+  }
+
+  for note in ["24/7 clinic", "2.5G uplink", "10:30 cutover"] {
+    tab.type("Note on range 1", note)
+    expect badges(tab) == ["Ready to sign"]
+  }
+
+  tab.type("Note on range 1", "Clinic, gateway 198.18.0.1")
+  expect badges(tab) == ["Ready to sign", "1 caution"]
   expect tab.texts(css(".caution"))
-    == ["The note on range 2 names 198.18.2.0/24, but a note withholds nothing."]
+    == ["The note on range 1 names 198.18.0.1/32, but a note withholds nothing."]
+}
+
+test "an exception in a block's note gets a caution" {
+  tab = open_saved(form_of(["198.18.0.0/20"], []))
+  tab.type("Note on block 1", "except 198.18.9.0/24")
+  expect badges(tab) == ["Ready to sign", "1 caution"]
+  expect tab.texts(css(".editor section:has(.line-held) .caution"))
+    == ["The note on block 1 names 198.18.9.0/24, but a note withholds nothing."]
 }
 
 // The parts of a pasted row. Most of these addresses invite a correction.
