@@ -1,4 +1,4 @@
-import ./form { Form, Line }
+import ./form { Form, Line, Section }
 import ./helpers { form_of }
 import ./model { Sketch, net_around, width_of }
 
@@ -46,16 +46,24 @@ test "a range gets a caution just if it's partly outside blocks that can all be 
 }
 
 table Phrase | before: Str            | after: Str {
-  alone      | ""                     | ""
+  last       | "except "              | ""
   column     | "Acme\t"               | "\tBolt"
   listed     | "203.0.113/24,"        | ";x"
   sentence   | "Café, and also\u{a0}" | "."
   bracketed  | "("                    | ")"
-  heading    | ""                     | ": Bolt"
+  heading    | "Rack "                | ": Bolt"
 }
 
-test "a range's note gets a caution just if it names something that clause 7 covers" (
+fn notes_cautioned(take form: Form, section: Section, note: Str) -> List<Clause> {
+  form.lines(section).push(Line { note })
+  cautions(Letter(form), helpers.today)
+    .filter(it => it.message.starts_with("The note"))
+    .map(it => it.clause)
+}
+
+test "a note gets a caution just if it goes on to name something that clause 7 covers" (
   sketch: Sketch,
+  section: Section,
   phrase: Phrase,
   pick: u8,
 ) {
@@ -68,10 +76,13 @@ test "a range's note gets a caution just if it names something that clause 7 cov
     ("{host.first}", host),
     ("{host.first}–{host.first}", host),
   ] {
-    var form = model.form()
-    form.withheld.push(Line { note: "{phrase.before}{text}{phrase.after}" })
-    expect cautions(Letter(form), helpers.today).any(it => it.message.starts_with("The note"))
-      == model.schedule().any(entry => entry.overlaps(net))
+    is_covered = model.schedule().any(entry => entry.overlaps(net))
+    expect notes_cautioned(model.form(), section, "{phrase.before}{text}{phrase.after}")
+        .map(it => it.name)
+      == if is_covered { [section.name] } else { [] }
+
+    // A note that begins with the address is a thing to fix instead.
+    expect notes_cautioned(model.form(), section, "{text}{phrase.after}") == []
   }
 }
 
