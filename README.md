@@ -15,8 +15,6 @@ server, and keeps one letter in the browser's storage.
 
 ## Questions for the owner
 
-- **Should a withheld range that's only in a note make a draft?** It gets a caution. The letter is
-  still ready to sign, and grants the customer's addresses.
 - **Should a draft's trial ever say "Permitted"?** While a withheld range can't be read, a route
   inside it is permitted, with a warning that the answer may change. It could give no verdict.
 - **Are four enlargements enough for a block?** A fifth sliver of permission may be hidden by the
@@ -53,9 +51,17 @@ server, and keeps one letter in the browser's storage.
 - **A range that shares no address with your blocks makes a draft,** though clause 6 still prints
   it. One that's only partly outside gets a caution. Neither is mentioned while you have no block,
   or have one that can't be read, since the range may be right.
+- **A note that begins with a whole address makes a draft,** on a block or a range, since it would be
+  printed as if it counted. It's a thing to fix of its own, and gets no caution. Nothing is moved,
+  and the line's block or range still counts. Spaces and invisible characters before the address are
+  ignored. An address isn't whole if it runs on into a letter or more numbers, as in `198.18.9.256`
+  or `1.3.6.1.4.1`.
+- **An address later in a note doesn't make a draft, and neither holds nor withholds anything.** So a
+  letter can be signed with `except 198.18.9.0/24` beside a block, and still grants that range. The
+  note gets a caution if it names addresses in clause 7, and otherwise nothing is said.
 - A missing or invisible name, a bad AS number, a missing or backward date, or having no blocks also
-  makes a draft. Overlapping blocks, a range whose note names addresses in clause 7, withholding
-  everything and a term that has run out only get a caution.
+  makes a draft. Overlapping blocks, withholding everything and a term that has run out only get a
+  caution.
 - Hatching is drawn at least four pixels wide, so it may hide a thinner neighbor. Up to four finely
   divided places in each block are drawn again, enlarged. Thin permission is chosen before thin
   hatching.
@@ -73,7 +79,7 @@ They rely on Stet's libraries for how an address or a date is spelled, and for w
 | Rule | What's proved | Where the proof stops | Files |
 |-|-|-|-|
 | Nothing is silently corrected | A block or a withheld range is accepted just if it's well written, and is read as it was typed. A `first - last` range has just the addresses whose numbers are from one end to the other. The letter uses just the lines that were accepted. | It starts from a line's text. Typing, pasting and saving come before that. | notation, bit_order, letter |
-| A mistake keeps it a draft | A letter is finished just if it has a block, every line with something on it was accepted, every range has an address in one of the blocks, each name has a character that isn't a space, a control or one that Unicode calls ignorable, and its AS numbers and dates are in order. An AS number that's written like `AS64500` or `64500` is read as itself. A draft has no router filter. | Reading or refusing any other AS number, and drawing the stamp. | letter, asn, formats |
+| A mistake keeps it a draft | A letter is finished just if it has a block, every line with something on it was accepted, every range has an address in one of the blocks, no note was found to begin with an address, each name has a character that isn't a space, a control or one that Unicode calls ignorable, and its AS numbers and dates are in order. An AS number that's written like `AS64500` or `64500` is read as itself. A draft has no router filter. | Finding that a note begins with an address, reading or refusing any other AS number, and drawing the stamp. | letter, asn, formats |
 | The prefixes are exact | An address is in the list just if it's held and not withheld. No two entries overlap, and no other list of the same addresses is shorter. | The order of the entries. | grant, remainder, fewest, range |
 | The printed lists agree | Clauses 5, 6 and 7 have one numbered item for each block, range and entry, whose text spells it. An entry is flagged as too small just if it can't be announced. | The notes, the totals, and clause 7's last three columns. | wording, notation |
 | Trial answers agree | A trial gets a verdict just if it can be read. The route that was typed is permitted just if all its addresses are held and not withheld, it's within its family's limit, any origin that's given is the letter's, and any day is in its term. None with a withheld address is ever permitted. The clause and the item that are cited do permit or exclude it. | Getting the text from the fields, reading an oddly written AS number, the sentence that gives the reason, and the clause's own words. If several clauses exclude a route, it doesn't say which is cited. | trial, grant |
@@ -93,6 +99,8 @@ They rely on Stet's libraries for how an address or a date is spelled, and for w
   a phone, in dark mode and in high contrast, and in A4 and US Letter PDFs printed from each with
   backgrounds off. test/watermark.mjs looks for a draft's mark on each sheet.
 - That a printout is the same whatever is open on the screen, which test/printout.mjs tries.
+- Finding that a note begins with an address. letter.tests tries generated addresses of both
+  families, which it spells, indents and ends in many ways.
 - The wording, the notes, the cautions, and refusing bad AS numbers. No lawyer has read the
   wording.
 - All else that the page draws and does, including the stamp, saving and Undo. Page tests read those

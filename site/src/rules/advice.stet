@@ -1,9 +1,12 @@
-// What to tell someone who has a block or a range to fix.
+// What to tell someone who has a block, a range or a note to fix.
 import ./notation { Mistake, address_text, prefix_text, span_text }
 import ./prefix { Address, Prefix }
 
 pub const outside_advice =
   "This range is outside your blocks, so it withholds nothing. Correct it or remove it."
+
+pub const note_advice =
+  "A note can't begin with an address. Give the address its own line, or reword the note."
 
 pub fn explain(mistake: Mistake) -> Text {
   match mistake {

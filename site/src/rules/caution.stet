@@ -4,8 +4,9 @@ import time { Date }
 import unicode
 import ./amount { amount }
 import ./change { Change }
+import ./form { Section }
 import ./grant { Grant }
-import ./letter { Letter, are_blocks_known }
+import ./letter { Letter, are_blocks_known, has_address_for_note }
 import ./notation { from_addr, prefix_text, range_text }
 import ./prefix { Family, Prefix, covers, touches }
 import ./remainder { remainder }
@@ -17,7 +18,8 @@ pub data Caution { clause: Clause, message: Text, remedy: Remedy? = none }
 
 pub fn cautions(letter: Letter, today: Date) -> List<Caution> {
   grant = letter.grant
-  var found = overlapping_blocks(grant) + overhanging_ranges(letter) + ranges_in_notes(letter)
+  var found = overlapping_blocks(grant) + addresses_in_notes(letter, :held)
+  found.append(overhanging_ranges(letter) + addresses_in_notes(letter, :withheld))
   found.append(Family.all.filter_map(family => stranded_pieces(grant, family)))
   if grant.prefixes.is_empty() and not grant.held.is_empty() {
     found.push(Caution { clause: :withheld, message: "Everything that you hold is withheld." })
@@ -60,15 +62,18 @@ fn overhanging_ranges(letter: Letter) -> List<Caution> {
   found
 }
 
-// A second range in a pasted row becomes its note, and is printed in clause 6 as if it were
-// withheld.
-fn ranges_in_notes(letter: Letter) -> List<Caution> {
+// A note is printed beside its line, where an address in it may be taken for an exception. One that
+// begins with an address makes a draft instead.
+fn addresses_in_notes(letter: Letter, section: Section) -> List<Caution> {
+  clause: Clause = if section == :held { :held } else { :withheld }
   var found = List<Caution>()
-  for at, line in letter.form.withheld {
+  for at, line in letter.form.lines(section) {
+    if has_address_for_note(line) { continue }
     named =
       prefixes_in(line.note).first_where(it => touches(letter.grant.prefixes, it)) else continue
-    message = "The note on range {at + 1} names {prefix_text(named)}, but a note withholds nothing."
-    found.push(Caution { clause: :withheld, message })
+    name = "{section.noun.lower_ascii()} {at + 1}"
+    message = "The note on {name} names {prefix_text(named)}, but a note withholds nothing."
+    found.push(Caution { clause, message })
   }
 
   found

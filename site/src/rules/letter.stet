@@ -1,16 +1,18 @@
 // Reads a form, and finds the problems that keep its letter a draft.
 import time { Date }
 import unicode
-import ./advice { explain, outside_advice, suggest }
+import ./advice { explain, note_advice, outside_advice, suggest }
 import ./asn { Asn, asn_advice, read_asn }
 import ./form { Field, Form, Line, Section }
 import ./grant { Grant }
-import ./notation { Mistake, read_prefix, read_range, spells_prefix, spells_range }
+import ./notation {
+  Mistake, read_prefix, read_range, spells_prefix, spells_range, starts_with_address,
+}
 import ./prefix { Address, Prefix, covers }
 import ./range { Range }
 
 // `at` is the line's position in its section.
-pub type Spot = field(Field) | line(section: Section, at: Size)
+pub type Spot = field(Field) | line(section: Section, at: Size) | note(section: Section, at: Size)
 
 pub data Problem { spot: Spot, message: Text, fixes: List<Text> = [] }
 
@@ -64,6 +66,8 @@ pub spec fn is_finished(form: Form) -> Bool {
   (any line in form.held { block_on(line) is not none })
     and (every line in form.held { is_bare(line) or block_on(line) is not none })
     and (every line in form.withheld { is_bare(line) or takes_from(blocks, line) })
+    and (every line in form.held { is_bare(line) or not has_address_for_note(line) })
+    and (every line in form.withheld { is_bare(line) or not has_address_for_note(line) })
     and has_parties(form)
     and has_dates(form)
 }
@@ -164,6 +168,11 @@ fn misses(line: Line, blocks: [Prefix]) -> Bool {
   range_on(line) is some(range) and not blocks.any(block => range.overlaps(block))
 }
 
+// A second address in a pasted row becomes its note, and would be printed as if it counted.
+pub fn has_address_for_note(line: Line) -> Bool {
+  starts_with_address(unicode.trim_where(line.note, char => not has_ink(char)))
+}
+
 fn line_problems(form: Form, section: Section, blocks: [Prefix]) -> List<Problem> {
   claim every line in form.lines(section) {
     line.is_unused() or mistake_on(line, section) is none or result.size > 0
@@ -174,6 +183,7 @@ fn line_problems(form: Form, section: Section, blocks: [Prefix]) -> List<Problem
       and every line in form.lines(section) {
         line.is_unused()
           or (mistake_on(line, section) is none
+            and not has_address_for_note(line)
             and not (section == :withheld and are_blocks_known(form) and misses(line, blocks)))
       })
 
@@ -190,6 +200,10 @@ fn line_problems(form: Form, section: Section, blocks: [Prefix]) -> List<Problem
       problems.push(Problem { spot, message: explain(mistake), fixes: suggest(mistake) })
     } else if must_meet_blocks and misses(line, blocks) {
       problems.push(Problem { spot, message: outside_advice })
+    }
+
+    if has_address_for_note(line) {
+      problems.push(Problem { spot: :note(section, at), message: note_advice })
     }
   }
 
@@ -223,11 +237,15 @@ fn is_visible(text: Str) -> Bool {
   claim result == can_be_seen(text)
 
   for char in text.chars {
-    is_control = Int(char) is 0..=0x1f | 0x7f..=0x9f
-    if not (is_control or char.is_space() or unicode.is_default_ignorable(char)) { return true }
+    if has_ink(char) { return true }
   }
 
   false
+}
+
+fn has_ink(char: Char) -> Bool {
+  is_control = Int(char) is 0..=0x1f | 0x7f..=0x9f
+  not (is_control or char.is_space() or unicode.is_default_ignorable(char))
 }
 
 fn ends_before_it_starts(form: Form) -> Bool {

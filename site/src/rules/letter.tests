@@ -119,7 +119,7 @@ test "a note that begins with any address is one thing to fix, and its line stil
     ", theirs", ".", ". Clinic", ": Clinic", ":Clinic", ";", "%eth0", "\u{a0}Café",
   ] {
     letter = Letter(with_note(section, "{indent.text}{text}{ending}"))
-    expect letter.problems.size == 1
+    expect letter.problems.map(problem => problem.spot) == [:note(section, 1)]
     expect letter.grant.held == plain.grant.held and letter.grant.withheld == plain.grant.withheld
   }
 }

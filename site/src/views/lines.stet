@@ -37,6 +37,7 @@ view LineRow(section: Section, at: Size, line: Line) {
 
   name = "{section.noun} {at + 1}"
   problem = document.letter.problem_at(:line(section, at))
+  note_problem = document.letter.problem_at(:note(section, at))
 
   <li class="line-{section.name}" class.long={line.text.char_count() > 22}>
     <input
@@ -58,8 +59,11 @@ view LineRow(section: Section, at: Size, line: Line) {
       }
     />
     <input
+      id="note-{section.name}-{at}"
       class="note"
       aria-label="Note on {name.lower_ascii()}"
+      aria-invalid={note_problem is not none}
+      aria-describedby="about-note-{section.name}-{at}"
       placeholder="Note to print"
       value={line.note}
       on.input={make(:note(value))}
@@ -84,6 +88,14 @@ view LineRow(section: Section, at: Size, line: Line) {
           make(:fix(value))
           Window.focus("line-{section.name}-{at}")
         }
+      />
+    }
+    if note_problem is some(found) {
+      <Complaint
+        id="about-note-{section.name}-{at}"
+        class="about"
+        message={found.message}
+        fixes={[]}
       />
     }
   </li>

@@ -194,6 +194,20 @@ test "a typed note makes a draft only if it begins with an address" {
     == ["The note on range 1 names 198.18.0.1/32, but a note withholds nothing."]
 }
 
+test "a saved line's range and note are each a thing to fix, and the toolbar leads to each" {
+  line = Line { text: "198.81.5.0/24", note: " 198.18.9.0/24" }
+  tab = open_saved(Form { ..form_of(["198.18.0.0/20"], []), withheld: [line] })
+  expect shown_lines(tab, :withheld) == [line]
+  expect tab.texts(css(".line-withheld .complaint")) == [outside_advice, note_advice]
+  tab.click("Draft: 2 things to fix")
+  expect tab.is_focused("Range 1")
+  tab.type("Range 1", "198.18.5.0/24")
+  tab.click("Draft: 1 thing to fix")
+  expect tab.is_focused("Note on range 1")
+  expect ["Range 1", "Note on range 1"].map(it => tab.attribute(it, "aria-invalid") == "true")
+    == [false, true]
+}
+
 test "an exception in a block's note gets a caution" {
   tab = open_saved(form_of(["198.18.0.0/20"], []))
   tab.type("Note on block 1", "except 198.18.9.0/24")

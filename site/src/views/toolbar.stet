@@ -88,5 +88,6 @@ fn go_to(problem: Problem) {
     :field(field) => "field-{field.name}"
     :line(section, _) if document.letter.form.lines(section).is_empty() => "add-{section.name}"
     :line(section, at) => "line-{section.name}-{at}"
+    :note(section, at) => "note-{section.name}-{at}"
   })
 }
