@@ -43,3 +43,29 @@ test "the extreme letters have the model's schedule, and a stretch for each entr
     tab.close()
   }
 }
+
+test "permission that no ruler shows is named below the rulers, on screen and on paper" {
+  tab = open_saved(
+    form_of(
+      ["10.0.0.0/8"],
+      [
+        "10.0.0.0 - 10.15.255.255", "10.16.1.0 - 10.63.255.255", "10.64.1.0 - 10.111.255.255",
+        "10.112.1.0 - 10.159.255.255", "10.160.1.0 - 10.207.255.255", "10.208.1.0 - 10.255.255.255",
+      ],
+    )
+  )
+
+  line = css("#block-1 > .too-thin:last-child")
+  expect tab.count(css(".detail")) == 4
+  expect tab.texts(css(".detail .permitted b")) == ["7.1", "7.2", "7.3", "7.4"]
+  expect tab.texts(line) == ["Also permitted, but too thin to draw: 7.5."]
+  tab.set_printing(true)
+  expect tab.is_visible(line)
+  tab.set_printing(false)
+
+  tab.type("Range 6", "10.208.3.128 - 10.255.255.255")
+  expect printed_prefixes(tab)[4..] == ["10.208.0.0/23", "10.208.2.0/24", "10.208.3.0/25"]
+  expect tab.texts(line) == ["Also permitted, but too thin to draw: 7.5, 7.6."]
+  tab.type("Range 6", "10.208.0.0 - 10.255.255.255")
+  expect tab.count(css(".too-thin")) == 0
+}
