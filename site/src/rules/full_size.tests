@@ -1,10 +1,10 @@
 // Follows letters of any size, in both families, from typed text to printed text, and compares them
 // with the model.
-import addr { Addr, Net }
+import addr { Net }
 import big { Nat }
 import ./grant { Limits }
 import ./letter { Letter }
-import ./model { Gap, Model, Sketch, extremes, net_around, width_of }
+import ./model { Gap, Model, Sketch, extremes, is_legible, net_around, width_of }
 import ./notation { prefix_text }
 import ./prefix { Prefix }
 import ./ruler { details, place, stretches }
@@ -120,11 +120,6 @@ fn expect_rulers(model: Model) {
   }
 }
 
-// Whether the net takes up at least a thirty-second of the ruler.
-fn is_legible(net: Net, ruler: Net) -> Bool {
-  ruler.overlaps(net) and net.prefix_length <= ruler.prefix_length + 5
-}
-
 fn expect_enlargements(model: Model, letter: Letter, block: Prefix) {
   (whole, enlarged) = (net_of(block), details(letter.grant, block).map(net_of))
   thin = stretches(letter.grant, block).filter(it => not is_legible(net_of(it.part), whole))
@@ -137,13 +132,7 @@ fn expect_enlargements(model: Model, letter: Letter, block: Prefix) {
   }
 
   // Each unbroken run of permission can be read somewhere, or else four of the thin ones can.
-  var runs = List<List<Net>>(), next: Addr? = none
-  for net in model.schedule().filter(it => it.overlaps(whole) and model.permits(it)) {
-    if next == net.first { runs[runs.size - 1].push(net) } else { runs.push([net]) }
-    next = net.last().next()
-  }
-
-  slivers = runs.filter(run => not run.any(net => is_legible(net, whole)))
+  slivers = model.runs(whole).filter(run => not run.any(net => is_legible(net, whole)))
   shown = slivers.count(run => run.any(net => enlarged.any(ruler => is_legible(net, ruler))))
   expect shown >= min(slivers.size, 4)
 }

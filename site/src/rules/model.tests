@@ -117,6 +117,30 @@ pub fn Model.citation(self, schedule: [Net], route: Net) -> Text {
   "7.{entry + 1}"
 }
 
+// The entries of each unbroken run of permitted addresses in the block.
+pub fn Model.runs(self, block: Net) -> List<List<Net>> {
+  var runs = List<List<Net>>(), next: Addr? = none
+  for net in @schedule().filter(it => it.overlaps(block) and @permits(it)) {
+    if next == net.first { runs[runs.size - 1].push(net) } else { runs.push([net]) }
+    next = net.last().next()
+  }
+
+  runs
+}
+
+// Whether the net takes up at least a thirty-second of the ruler.
+pub fn is_legible(net: Net, ruler: Net) -> Bool {
+  ruler.overlaps(net) and net.prefix_length <= ruler.prefix_length + 5
+}
+
+// The numbers of the entries in each run that neither the block's ruler nor an enlargement shows.
+pub fn Model.unshown(self, block: Net, enlarged: [Net]) -> List<Text> {
+  (schedule, rulers) = (@schedule(), enlarged + [block])
+  @runs(block)
+    .filter(run => not run.any(net => rulers.any(ruler => is_legible(net, ruler))))
+    .flat_map(run => run.map(net => @citation(schedule, net)))
+}
+
 // Routes at every edge, of the lengths at which an answer may change.
 pub fn Model.routes(self) -> Set<Net> {
   var routes = Set.of([net_around(:v4(0), 0), net_around(:v6(0, 0), 0)])
@@ -202,6 +226,43 @@ pub fn Sketch.model(self) -> Model {
   }
 
   Model { held, withheld, limits }
+}
+
+// A sketch seldom has more slivers of permission than can be enlarged. This grants one in each of
+// most eighths of a block, and also holds the block's upper half as a block of its own.
+pub data Scatter { is_ipv6: Bool, slivers: Slivers }
+
+// These count in /25s or /49s, so a sliver's ends may be too small to announce.
+pub data Sliver { offset: Offset, size: SliverSize }
+pub type Offset = Int where 1 <= it <= 8000
+pub type SliverSize = Int where 1 <= it <= 12
+pub type Slivers = List<Sliver> where 5 <= it.size <= 8
+
+const units_in_block = 1 << 17
+
+fn Scatter.unit(self, at: Int) -> Net {
+  if @is_ipv6 {
+    net_around(:v6(0x20010db8_00000000 + u64(at << 15), 0), 49)
+  } else {
+    net_around(:v4(0x0a000000 + u32(at << 7)), 25)
+  }
+}
+
+pub fn Scatter.model(self) -> Model {
+  var withheld = List<Gap>(), next = 0
+  for at, sliver in @slivers {
+    start = at * units_in_block / 8 + sliver.offset
+    withheld.push(Gap { first: @unit(next).first, last: @unit(start - 1).last() })
+    next = start + sliver.size
+  }
+
+  block = net_around(@unit(0).first, if @is_ipv6 { 32 } else { 8 })
+  withheld.push(Gap { first: @unit(next).first, last: block.last() })
+  Model {
+    held: [block, net_around(block.last(), block.prefix_length + 1)],
+    withheld,
+    limits: Limits {},
+  }
 }
 
 fn model_of(held: Str, withheld: Str, limits: Limits = Limits {}) -> Model {

@@ -1,7 +1,8 @@
 // No claim covers the markup, so these read back the letter that the page draws.
+import addr
 import test_tabs { css }
 import ../rules/helpers as rule_helpers { form_of }
-import ../rules/model { extremes }
+import ../rules/model { Scatter, extremes }
 import ./helpers { open_saved, printed_prefixes }
 
 with test_tabs
@@ -68,4 +69,18 @@ test "permission that no ruler shows is named below the rulers, on screen and on
   expect tab.texts(line) == ["Also permitted, but too thin to draw: 7.5, 7.6."]
   tab.type("Range 6", "10.208.0.0 - 10.255.255.255")
   expect tab.count(css(".too-thin")) == 0
+}
+
+test "each run of permission is shown on one of its block's rulers, or else named below them" (
+  scatter: Scatter,
+) {
+  set_time_limit(5m)
+  model = scatter.model()
+  tab = open_saved(model.form())
+  for at, block in model.held {
+    enlarged = addr.parse_nets(tab.texts(css("#block-{at + 1} .detail > p .figures")).join(" "))
+    numbers = model.unshown(block, enlarged).join(", ")
+    expect tab.texts(css("#block-{at + 1} .too-thin"))
+      == if numbers.is_empty() { [] } else { ["Also permitted, but too thin to draw: {numbers}."] }
+  }
 }
