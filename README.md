@@ -17,8 +17,6 @@ server, and keeps one letter in the browser's storage.
 
 - **Should a draft's trial ever say "Permitted"?** While a withheld range can't be read, a route
   inside it is permitted, with a warning that the answer may change. It could give no verdict.
-- **Are four enlargements enough for a block?** A fifth sliver of permission may be hidden by the
-  hatching beside it, and then only clause 7 shows it. More would make the letter longer.
 - **Is one saved letter enough?** A letter to a second carrier replaces the first, and there's no
   file to keep. A browser that's killed may also lose the last minute's edits.
 
@@ -65,6 +63,10 @@ server, and keeps one letter in the browser's storage.
 - Hatching is drawn at least four pixels wide, so it may hide a thinner neighbor. Up to four finely
   divided places in each block are drawn again, enlarged. Thin permission is chosen before thin
   hatching.
+- **Every unbroken run of permitted addresses is shown on a ruler, or named below the rulers.** A run
+  is shown if one of its entries fills at least a thirty-second of one of its block's rulers. All the
+  entries of the other runs are listed in one line, such as "Also permitted, but too thin to draw:
+  7.5, 7.6."
 - **In clause 7, each item number and each prefix stands whole on one line,** on paper and in a window
   of about 1,200 pixels or more. The other columns give way, so one very long prefix makes the rows
   taller. In a narrower window, a prefix that can't fit breaks after a colon. The letter's other
@@ -83,15 +85,15 @@ They rely on Stet's libraries for how an address or a date is spelled, and for w
 | The prefixes are exact | An address is in the list just if it's held and not withheld. No two entries overlap, and no other list of the same addresses is shorter. | The order of the entries. | grant, remainder, fewest, range |
 | The printed lists agree | Clauses 5, 6 and 7 have one numbered item for each block, range and entry, whose text spells it. An entry is flagged as too small just if it can't be announced. | The notes, the totals, and clause 7's last three columns. | wording, notation |
 | Trial answers agree | A trial gets a verdict just if it can be read. The route that was typed is permitted just if all its addresses are held and not withheld, it's within its family's limit, any origin that's given is the letter's, and any day is in its term. None with a withheld address is ever permitted. The clause and the item that are cited do permit or exclude it. | Getting the text from the fields, reading an oddly written AS number, the sentence that gives the reason, and the clause's own words. If several clauses exclude a route, it doesn't say which is cited. | trial, grant |
-| Rulers agree | Every address of a block is in one of its ruler's stretches. It's marked for hatching just if no permitted route has it, and as withheld just if it is. The entry or range that a stretch names has all of it. | Placing, labeling and drawing the stretches, and choosing which to enlarge. | ruler |
+| Rulers agree | Every address of a block is in one of its ruler's stretches. It's marked for hatching just if no permitted route has it, and as withheld just if it is. The entry or range that a stretch names has all of it. An entry that's found too thin to draw may be announced, and has addresses in that block. | Placing, labeling and drawing the stretches, choosing which to enlarge, and finding all that are too thin to draw. | ruler |
 | Filters agree | The Cisco and Junos filters pass just the routes that a trial permits when it's given no origin or day. | It's about a filter's rules, before they're named and written as text. How a router applies them is our own account, at the top of each file. | cisco, junos, formats |
 
 **The rest is only tested.**
 
 - The order of the entries, their other columns, the totals, a trial's reason, the place of each
-  stretch and what's enlarged. full_size.tests compares these with a plain model, on generated
-  letters of any size in both families, and on some extreme ones. agreement.tests tries every route
-  in one IPv4 /27.
+  stretch, what's enlarged, and that every run of permission is shown or named. full_size.tests
+  compares these with a plain model, on generated letters of any size in both families, and on some
+  extreme ones. agreement.tests tries every route in one IPv4 /27.
 - The filters' text. routers.tests loads it on two model routers, for the same letters, both alone
   and after other letters' filters. It hasn't been loaded on a real one. Two different filters have
   about one chance in four billion of sharing a name.

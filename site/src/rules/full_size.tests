@@ -4,10 +4,10 @@ import addr { Net }
 import big { Nat }
 import ./grant { Limits }
 import ./letter { Letter }
-import ./model { Gap, Model, Sketch, extremes, is_legible, net_around, width_of }
+import ./model { Gap, Model, Scatter, Sketch, extremes, is_legible, net_around, width_of }
 import ./notation { prefix_text }
 import ./prefix { Prefix }
-import ./ruler { details, place, stretches }
+import ./ruler { place, stretches, supplement }
 import ./trial { Trial, answer }
 import ./wording { entries, held_items, totals, withheld_items }
 
@@ -25,6 +25,10 @@ test "so is the ruler of a finely cut block" (thirds: List<u8>, are_withheld: Bo
   picked = thirds.map(third => net_around(:v4(u32(third) * 256), 24))
   model = less(block, picked)
   expect_rulers(if are_withheld { model } else { less(block, model.schedule()) })
+}
+
+test "so is the ruler of a block with scattered slivers" (scatter: Scatter) {
+  expect_rulers(scatter.model())
 }
 
 fn less(block: Net, nets: [Net]) -> Model {
@@ -111,7 +115,7 @@ fn expect_rulers(model: Model) {
   letter = Letter(model.form())
   for block in letter.grant.held {
     expect_ruler(model, letter, block)
-    for detail in details(letter.grant, block) {
+    for detail in supplement(letter.grant, block).details {
       expect net_of(block).contains_net(net_of(detail))
       expect_ruler(model, letter, detail)
     }
@@ -121,7 +125,8 @@ fn expect_rulers(model: Model) {
 }
 
 fn expect_enlargements(model: Model, letter: Letter, block: Prefix) {
-  (whole, enlarged) = (net_of(block), details(letter.grant, block).map(net_of))
+  below = supplement(letter.grant, block)
+  (whole, enlarged) = (net_of(block), below.details.map(net_of))
   thin = stretches(letter.grant, block).filter(it => not is_legible(net_of(it.part), whole))
 
   // Each enlargement shows something that the block's ruler can't.
@@ -135,6 +140,9 @@ fn expect_enlargements(model: Model, letter: Letter, block: Prefix) {
   slivers = model.runs(whole).filter(run => not run.any(net => is_legible(net, whole)))
   shown = slivers.count(run => run.any(net => enlarged.any(ruler => is_legible(net, ruler))))
   expect shown >= min(slivers.size, 4)
+
+  // The others are named.
+  expect below.too_thin.map(entry => "7.{entry + 1}") == model.unshown(whole, enlarged)
 }
 
 // The stretches run from one end of the area to the other, each drawn to scale.

@@ -112,17 +112,44 @@ fn is_readable(part: Prefix, ruler: Prefix) -> Bool {
 // More would bury the letter. Thin hatching still shows on the block's own ruler, as a line.
 const max_details = 4
 
-// The parts of a block to draw again on rulers of their own, since they're too finely divided.
-pub fn details(grant: Grant, block: Prefix) -> List<Prefix> {
+// What goes below a block's own ruler: the parts to enlarge, and then the entries of each run of
+// permission that no ruler shows, as positions in the grant's `prefixes`.
+pub data Supplement { details: List<Prefix>, too_thin: List<Size> }
+
+pub fn supplement(grant: Grant, block: Prefix) -> Supplement {
   require covers(grant.held, block)
 
+  // The harm to rule out is a letter that calls something permitted when it isn't.
+  claim every entry in result.too_thin {
+    grant.prefixes.get(entry) is some(listed) and listed.overlaps(block) and grant.allows(listed)
+  }
+
   all = stretches(grant, block)
+  enlarged = details(all, block)
+  rulers = enlarged + [block]
+  unshown = plain_runs(all).filter(run => not is_shown(run, rulers)).flat_map(run => run)
+  prove every stretch in unshown { all.has(stretch) }
+  Supplement { details: enlarged, too_thin: unshown.map(entry_of) }
+}
+
+fn is_shown(run: [Stretch], rulers: [Prefix]) -> Bool {
+  run.any(stretch => rulers.any(ruler => is_readable(stretch.part, ruler)))
+}
+
+fn entry_of(stretch: Stretch) -> Size {
+  :permitted(entry) = stretch.ruling else panic("a plain stretch is permitted")
+  entry
+}
+
+// The parts of a block to draw again on rulers of their own, since they're too finely divided.
+fn details(all: [Stretch], block: Prefix) -> List<Prefix> {
   thin = all.filter(it => it.is_hatched() and not is_readable(it.part, block)).map(it => it.part)
   around_hatching = remainder(thin.map(surroundings), []).flat_map(area => cut_to_show(area, thin))
 
   // Permission comes first, since hatching may hide it altogether.
   var chosen = List<Prefix>()
-  for part in widest_of_each_plain_run(all) {
+  for run in plain_runs(all) {
+    part = run.min_by(stretch => stretch.part.length())?.part else panic("a run has a stretch")
     if is_readable(part, block) or chosen.any(area => is_readable(part, area)) { continue }
     chosen.push(
       around_hatching.first_where(area => is_readable(part, area)) else surroundings(part)
@@ -142,14 +169,17 @@ fn cut_to_show(area: Prefix, parts: [Prefix]) -> List<Prefix> {
   cut_to_show(area.half(false), parts) + cut_to_show(area.half(true), parts)
 }
 
-fn widest_of_each_plain_run(all: [Stretch]) -> List<Prefix> {
-  var widest = List<Prefix>()
-  for at, stretch in all {
-    if stretch.is_hatched() { continue }
-    if at == 0 or all[at - 1].is_hatched() { widest.push(stretch.part) }
-    edit best = widest[widest.size - 1]
-    if stretch.part.length() < best.length() { best = stretch.part }
+fn plain_runs(all: [Stretch]) -> List<List<Stretch>> {
+  claim every run in result {
+    every stretch in run { all.has(stretch) }
   }
 
-  widest
+  var runs = List<List<Stretch>>()
+  for at, stretch in all {
+    if stretch.is_hatched() { continue }
+    if at == 0 or all[at - 1].is_hatched() { runs.push([]) }
+    runs[runs.size - 1].push(stretch)
+  }
+
+  runs
 }

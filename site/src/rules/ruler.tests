@@ -8,7 +8,7 @@ fn drawn(held: Str, withheld: Str) -> List<(Text, Ruling)> {
 
 fn enlarged(held: Str, withheld: Str) -> List<Text> {
   grant = grant_of(held, withheld)
-  details(grant, grant.held[0]).map(prefix_text)
+  supplement(grant, grant.held[0]).details.map(prefix_text)
 }
 
 test "a ruler runs through the block in order" {

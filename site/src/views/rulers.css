@@ -139,6 +139,8 @@ figure { margin: 0 0 0.4rem; break-inside: avoid }
   text-align: center;
 }
 
+.too-thin { margin: 0.3rem 0 0; font-size: 0.85rem }
+
 .legend {
   display: flex;
   flex-wrap: wrap;

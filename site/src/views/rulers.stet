@@ -4,7 +4,7 @@ import ../rules/grant { Grant }
 import ../rules/letter { Letter }
 import ../rules/notation { address_text, prefix_text }
 import ../rules/prefix { Prefix }
-import ../rules/ruler { Stretch, details, divisions, place, stretches }
+import ../rules/ruler { Stretch, divisions, place, stretches, supplement }
 import ../rules/wording { Clause, held_items }
 import ./figures { Figures }
 import ./item { ItemLine }
@@ -30,11 +30,16 @@ pub view Rulers(letter: Letter) {
 
   for at, item in held_items(letter) {
     block = grant.held[at]
+    below = supplement(grant, block)
     <figure id="block-{at + 1}">
       <ItemLine item={item}/>
       <Ruler grant={grant} area={block}/>
-      for order, detail in details(grant, block) key order {
+      for order, detail in below.details key order {
         <Detail grant={grant} block={block} area={detail}/>
+      }
+      if not below.too_thin.is_empty() {
+        numbers = below.too_thin.map(entry => Clause.prefixes.item(entry)).join(", ")
+        <p class="too-thin">"Also permitted, but too thin to draw: {numbers}."</p>
       }
     </figure>
   }
