@@ -13,18 +13,13 @@ server, and keeps one letter in the browser's storage.
     stet test --scripts  # also checks pixels, in a full Chromium that has its PDF viewer
     stet release         # writes the site to site/dist
 
-## Questions for the owner
-
-- **Should a draft's trial ever say "Permitted"?** While a withheld range can't be read, a route
-  inside it is permitted, with a warning that the answer may change. It could give no verdict.
-- **Is one saved letter enough?** A letter to a second carrier replaces the first, and there's no
-  file to keep. A browser that's killed may also lose the last minute's edits.
-
 ## Using it
 
 - Edit the sample, or choose another under **Start from**, which asks before it replaces your work.
   **Undo** takes back a change, or all that you typed on one visit to a field. It forgets its steps
   when the page is reloaded, or when another tab changes the letter.
+- **Only one letter is saved,** so a letter to a second carrier replaces the first, and there's no
+  file to keep. A browser that's killed may lose the last minute's edits.
 - A block is a prefix, such as `198.18.0.0/20`. A withheld range is a prefix, or any
   `first - last`. You can paste a list of either, one to a row, with a note after a `#` or a tab.
   The rows fill an empty line, or go below one that's in use. One row with a note is taken in the
@@ -33,8 +28,8 @@ server, and keeps one letter in the browser's storage.
   quoted and highlighted. Its origin and its day are checked too, if you fill them in.
 - **Print** the letter, or use **Copy as…** for plain text, or a Cisco IOS or Junos prefix filter.
   A filter's name, such as `LOA-1f0c93ab`, is a hash of what it permits, so that pasting it doesn't
-  add to an older one. **The carrier has to apply it in place of the older one,** as its first line
-  says.
+  add to an older one. It deletes nothing from a router, so **the carrier has to apply it in place
+  of the older one,** as its first line says.
 
 ## Where the brief left a choice
 
@@ -44,6 +39,8 @@ server, and keeps one letter in the browser's storage.
 - **A line that can't be read counts for nothing,** and the draft quotes it in red. So a draft's
   prefixes may include addresses that you meant to withhold. That's why it's marked on every printed
   sheet, and has no router filter.
+- **A draft's trial still gives a verdict,** since it has to agree with the paper beside it. It warns
+  that the answer may change.
 - **An address with no length is refused,** and not taken for a single host. Spaces around a prefix
   are ignored, and the letter prints IPv6 in its standard spelling.
 - **A range that shares no address with your blocks makes a draft,** though clause 6 still prints
