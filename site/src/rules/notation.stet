@@ -103,10 +103,7 @@ pub fn read_range(text: Str) -> Range fails Mistake {
 proof fn a_dash_is_not_blank(text: Str) {
   claim if text.is_blank() { text.replace("–", "-") == text and not text.has('-') }
 
-  if text.find_bytes("–") is some(at) {
-    utf8_chars_cut(text, at)
-    prove utf8_chars(text.bytes[at..])[0] == 0x2013
-  }
+  if text.find_bytes("–") is some(at) { utf8_chars_cut(text, at) }
 }
 
 fn read_address(text: Str) -> Address fails Mistake {
