@@ -49,8 +49,8 @@ server, and keeps one letter in the browser's storage.
 - **A note that begins with a whole address makes a draft,** on a block or a range, since it would be
   printed as if it counted. It's a thing to fix of its own, and gets no caution. Nothing is moved,
   and the line's block or range still counts. Spaces and invisible characters before the address are
-  ignored. An address isn't whole if it runs on into a letter or more numbers, as in `198.18.9.256`
-  or `1.3.6.1.4.1`.
+  ignored. An address isn't whole if it runs on into a letter, a digit, a dot and a digit, or in IPv6
+  a colon and a digit, as in `198.18.9.256` or `1.3.6.1.4.1`.
 - **An address later in a note doesn't make a draft, and neither holds nor withholds anything.** So a
   letter can be signed with `except 198.18.9.0/24` beside a block, and still grants that range. The
   note gets a caution if it names addresses in clause 7, and otherwise nothing is said.
