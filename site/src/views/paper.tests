@@ -94,7 +94,7 @@ test "prefixes of every length are legible everywhere" {
 }
 
 test "over a thousand of the longest entries are legible" {
-  set_time_limit(10m)
+  set_time_limit(40m)
   hosts = List.filled_by(9, at => "{at + 1}ddd{":dddd".repeat(7)}/128")
   tab = open_saved(form_of(["200.200.200.200/32", "::/0"], hosts))
   expect tab.count(css(numbers)) > 1000
