@@ -5,7 +5,7 @@ hold and what you withhold, in IPv4 or IPv6. It works out the prefixes, and fill
 on which each block is a ruler, hatched where permission stops.
 
 It's written in Stet, whose pages are experimental, and has only been tried in Chromium. It has no
-server, and keeps one letter in the browser's storage.
+server, and keeps your letters in the browser's storage.
 
     stet run --watch     # serves the page
     stet prove           # proves the claims
@@ -15,11 +15,18 @@ server, and keeps one letter in the browser's storage.
 
 ## Using it
 
-- Edit the sample, or choose another under **Start from**, which asks before it replaces your work.
-  **Undo** takes back a change, or all that you typed on one visit to a field. It forgets its steps
-  when the page is reloaded, or when another tab changes the letter.
-- **Only one letter is saved,** so a letter to a second carrier replaces the first, and there's no
-  file to keep. A browser that's killed may lose the last minute's edits.
+- **Letters** lists yours in the order that they were added, marks the drafts, and opens one. Each tab
+  keeps its own letter open through a reload, and a new tab opens the first. Nothing that you do to
+  one letter, in any tab, changes or loses another. A browser that's killed may lose the last
+  minute's edits.
+- **Start from** adds a sample or a blank letter. **For another carrier** adds a copy that replaces
+  nothing, with no reference, and without the carrier's name, AS number or address. An added letter
+  opens at once. **Delete** asks first, and deleting the last letter leaves a blank one.
+- **Undo** takes back a change to the open letter, or all that you typed on one visit to a field. Each
+  letter has its own steps, which are forgotten when the page is reloaded, or when another tab changes
+  that letter. Adding or deleting a letter isn't a step.
+- **Save as a file** downloads the open letter, and **Open a file** adds one, exactly as it was typed
+  and judged afresh. A file that can't be read whole is refused, and changes nothing.
 - A block is a prefix, such as `198.18.0.0/20`. A withheld range is a prefix, or any
   `first - last`. You can paste a list of either, one to a row, with a note after a `#` or a tab.
   The rows fill an empty line, or go below one that's in use. One row with a note is taken in the
@@ -30,6 +37,30 @@ server, and keeps one letter in the browser's storage.
   A filter's name, such as `LOA-1f0c93ab`, is a hash of what it permits, so that pasting it doesn't
   add to an older one. It deletes nothing from a router, so **the carrier has to apply it in place
   of the older one,** as its first line says.
+
+## Replacing a letter
+
+**Replace this letter** adds a copy of a finished letter, with no reference, and with today as its
+date and first day. It remembers the earlier letter as it stood then, in its file too, whatever
+becomes of that letter. Its clause 9 revokes the earlier letter, and its signature is clause 10.
+
+An address is *usable* if it's in an entry of clause 7 that isn't too small, by that letter's own
+limits. Clause 9 follows your edits, and has three lists, each in address order with IPv4 first:
+
+- **Withdrawn** has the addresses that were usable and no longer are, in the fewest prefixes.
+- **Added** has those that weren't usable and now are, likewise.
+- **No longer whole** has each earlier entry of which some addresses, but not all, are withdrawn. The
+  carrier is told to stop announcing it.
+
+Then there's a sentence for a changed origin, and one for each changed smallest piece. Origin and day
+aside, a route that the earlier letter permitted is still permitted just if it has no withdrawn
+address and meets clause 8.
+
+- A replacement is a draft while its reference is blank or the earlier letter's, ignoring case and
+  outer spaces, and while its carrier's AS number isn't the earlier letter's.
+- Any days between the earlier last day and the new first day get one caution.
+- A trial's verdict goes by the open letter alone. If the earlier letter would answer the same trial
+  the other way, with the same origin and day, the answer says so.
 
 ## Where the brief left a choice
 
@@ -57,6 +88,12 @@ server, and keeps one letter in the browser's storage.
 - A missing or invisible name, a bad AS number, a missing or backward date, or having no blocks also
   makes a draft. Overlapping blocks, withholding everything and a term that has run out only get a
   caution.
+- **A replacement keeps the earlier last day,** so it's a draft until you move that, if it has passed.
+  It remembers just the letter that it replaces, and not any that came before. In its reference,
+  invisible characters count as spaces.
+- **A file is refused if it has a field missing, repeated or unknown,** since a lost list of ranges
+  would grant them all. So is one whose earlier letter is a draft, which the page never writes.
+- If the open letter is deleted, here or in another tab, the first in the list is opened.
 - Hatching is drawn at least four pixels wide, so it may hide a thinner neighbor. Up to four finely
   divided places in each block are drawn again, enlarged. Thin permission is chosen before thin
   hatching.
