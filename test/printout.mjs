@@ -25,10 +25,7 @@ await withTab(async (tab) => {
   const distractions = {
     "Copy the letter": () => click("Copy as…"),
     "A blank letter": () => click("Start from"),
-    "Replace your letter?": async () => {
-      await click("Start from");
-      await eventually(() => click("A blank letter"));
-    },
+    "No reference": () => click("Letters"),
     "Excluded by": () => click("Try 198.18.5.0/24"),
     "Permitted by": () => click("Try 198.18.4.0/24"),
     "· Withheld": async () => {

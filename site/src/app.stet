@@ -1,15 +1,21 @@
 import widgets/dialog
 import widgets/tooltips
 import ./document
+import ./shelf
 import ./views/editor { Editor }
 import ./views/paper { Paper }
 import ./views/toolbar { Toolbar }
 import ./views/trial_panel { TrialPanel }
 
 view Page() {
+  // Until her letters have been read, there's no telling which one is open.
+  if not shelf.is_loading { <Workspace/> }
+}
+
+view Workspace() {
   <main class="workspace">
     <Toolbar/>
-    <div id="side" class="side"><Editor/></div>
+    <div id="side" class="side"><Editor key={document.id}/></div>
     <div id="desk" class="desk">
       <TrialPanel/>
       <div class="blotter"><Paper letter={document.letter}/></div>

@@ -1,6 +1,7 @@
 // Nothing that she has written is lost without her knowing.
-import test_tabs { BrowserTab, open_tab }
+import test_tabs { BrowserTab, open_tab, role }
 import ./rules/samples { Sample }
+import ./views/helpers { listed, open_letter, paper, add_sample }
 
 with test_tabs
 
@@ -48,13 +49,14 @@ test "Undo and Redo pass through the letter as it was each time that she left a 
 test "her letter outlasts a click on a sample and a reload" {
   tab = open_tab("/")
   tab.type("Holder", "Tarn")
-  tab.click("Start from")
-  tab.click("An island co-op with an awkward range")
+  add_sample(tab, :island)
   tab.reload()
+  expect tab.value("Holder") == "Skerry Isles Wireless Co-op"
+  open_letter(tab, 1)
   expect tab.value("Holder") == "Tarn"
 }
 
-test "whatever she has changed stays saved until she agrees to replace it" {
+test "whatever she has changed stays saved when she starts from a sample" {
   set_time_limit(120s)
   tab = open_tab("/")
   match each(0..5) {
@@ -65,17 +67,16 @@ test "whatever she has changed stays saved until she agrees to replace it" {
     else => tab.click("In force until revoked")
   }
 
-  hers = tab.stored(:local, "letter")
+  (hers, printed) = (tab.stored(:local, "letter"), paper(tab))
   tab.reload()
   for sample in Sample.all {
-    for target in ["Start from", sample.title, "Keep my letter"] { tab.click(target) }
+    add_sample(tab, sample)
     expect tab.stored(:local, "letter") == hers
   }
 
-  for target in ["Start from", "A blank letter", "Replace it"] { tab.click(target) }
   expect tab.value("Holder") == ""
-  tab.click("Undo")
-  expect tab.stored(:local, "letter") == hers
+  open_letter(tab, 1)
+  expect paper(tab) == printed
 }
 
 test "she can go from one untouched sample to another without being asked" {
@@ -86,7 +87,56 @@ test "she can go from one untouched sample to another without being asked" {
     (Sample.blank, ""),
     (Sample.valley, "198.18.0.0/20"),
   ] {
-    for target in ["Start from", sample.title] { tab.click(target) }
+    add_sample(tab, sample)
     expect tab.value("Block 1") == block
   }
+}
+
+test "each letter has its own steps to undo" {
+  tab = open_tab("/")
+  tab.type("Holder", "Tarn")
+  add_sample(tab, :blank)
+  expect tab.is_disabled("Undo")
+  for text in ["F", "Fell"] { tab.type("Holder", text) }
+  open_letter(tab, 1)
+  tab.click("Undo")
+  expect tab.value("Holder") == "Alder Valley Fiber" and tab.is_disabled("Undo")
+  open_letter(tab, 2)
+  expect tab.value("Holder") == "Fell" and tab.is_disabled("Redo")
+  tab.click("Undo")
+  expect tab.value("Holder") == ""
+}
+
+test "two tabs edit an added letter, and neither can undo the other's work" {
+  (first, second) = (open_tab("/"), open_tab("/"))
+  add_sample(first, :blank)
+  open_letter(second, 2)
+  first.type("Holder", "Tarn Net")
+  second.type("Carrier", "Haul")
+  expect first.value("Carrier") == "Haul" and second.value("Holder") == "Tarn Net"
+  expect first.is_disabled("Undo")
+  first.type("Holder", "Fell")
+  first.click("Undo")
+  expect first.value("Carrier") == "Haul" and first.value("Holder") == "Tarn Net"
+  expect first.is_disabled("Undo")
+}
+
+test "no letter leaves the list while nothing can be saved" {
+  tab = open_tab("/")
+  tab.set_storage_full(true)
+  tab.type("Carrier", "Haul")
+  add_sample(tab, :blank)
+  tab.type("Carrier", "Tow")
+  expect listed(tab) == ["Haul AVF-LOA-017 · 1 March 2027", "Tow No reference · 1 March 2027 Draft"]
+  expect tab.is_visible(role(:alert))
+}
+
+test "a saved letter that can't be read is left alone, and she's told" {
+  tab = open_tab("/")
+  add_sample(tab, :island)
+  tab.store_file("letters/damaged", "not a letter".bytes)
+  tab.reload()
+  expect tab.is_visible("Some saved letters couldn't be read, and aren't listed.")
+  add_sample(tab, :blank)
+  expect listed(tab).size == 3 and tab.stored_file("letters/damaged")?.text() == "not a letter"
 }

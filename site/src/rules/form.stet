@@ -33,6 +33,11 @@ pub data Form {
 
 pub Form is Json
 
+// One of her letters, as it's kept.
+pub data SavedLetter { form: Form }
+
+pub SavedLetter is Json
+
 // The fields that hold one piece of text.
 pub table Field   | label: Str {
   holder_name     | "Holder"

@@ -19,11 +19,6 @@ pub fn Sample.form(self, today: Date) -> Form {
   }
 }
 
-// Whether the form is just as a sample gave it, and so has none of her work in it.
-pub fn is_sample(form: Form) -> Bool {
-  Date.parse(form.issued) is some(day) and Sample.all.any(sample => sample.form(day) == form)
-}
-
 fn blank(today: Date) -> Form {
   ends = today.plus_months(12)?.plus_days(-1) else today
   Form { issued: "{today}", starts: "{today}", ends: "{ends}", held: [Line {}] }

@@ -5,16 +5,20 @@ import ../rules/caution { Caution }
 import ../rules/form { Field }
 import ../rules/prefix { Family, everything }
 import ../rules/wording { Clause }
+import ../shelf
 import ./lines { Lines }
 
 pub view Editor() {
   form = document.letter.form
 
   <div class="editor" on.focusout={document.end_typing()}>
-    if document.is_unreadable {
+    if shelf.is_first_unreadable and document.id == shelf.first_id {
       <p class="alert warning caution">
         "Your saved letter couldn't be read, so this is a sample."
       </p>
+    }
+    if shelf.is_any_left_out {
+      <p class="alert warning caution">"Some saved letters couldn't be read, and aren't listed."</p>
     }
     <Group title="Blocks held" clauses={[:held]}><Lines section={:held}/></Group>
     <Group title="Ranges withheld" clauses={[:withheld]}><Lines section={:withheld}/></Group>

@@ -1,6 +1,7 @@
 import json
 import test_tabs { BrowserTab, css, open_blank_tab, open_tab }
 import ../rules/form { Form }
+import ../rules/samples { Sample }
 
 // Opens the first sample, cut down to one block and one range.
 pub fn open_with(block: Str, range: Str) -> BrowserTab {
@@ -22,3 +23,23 @@ pub fn open_saved(form: Form) -> BrowserTab {
 pub fn printed_prefixes(tab: BrowserTab) -> List<Text> { tab.texts(css("td.entry-prefix")) }
 
 pub fn is_stamped(tab: BrowserTab) -> Bool { tab.is_visible(css(".stamp")) }
+
+pub fn paper(tab: BrowserTab) -> List<Text> { tab.texts(css(".paper")) }
+
+pub fn add_sample(tab: BrowserTab, sample: Sample) {
+  for target in ["Start from", sample.title] { tab.click(target) }
+}
+
+// What "Letters" says of each letter.
+pub fn listed(tab: BrowserTab) -> List<Text> {
+  tab.click("Letters")
+  rows = tab.texts(css("[role=menuitemradio]"))
+  tab.press("escape")
+  rows
+}
+
+// The first letter in the list is number 1.
+pub fn open_letter(tab: BrowserTab, number: Int) {
+  tab.click("Letters")
+  tab.click(css("[role=menuitemradio]:nth-of-type({number})"))
+}

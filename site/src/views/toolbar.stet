@@ -1,11 +1,9 @@
 // The bar along the top, which says whether the letter is ready and has the commands.
 import icons { Icon }
-import widgets/dialog
-import widgets/menus
 import ../document
 import ../rules/letter { Problem }
-import ../rules/samples { Sample, is_sample }
 import ./copy_dialog { CopyDialog }
+import ./letters { Letters }
 
 pub view Toolbar() {
   var is_copying = false
@@ -18,7 +16,7 @@ pub view Toolbar() {
         class="ghost icon"
         aria-label="Undo"
         data-tip="Undo"
-        disabled={not document.history.can_undo()}
+        disabled={not document.can_undo}
         on.click={document.step_back()}
       >
         <Icon name={icons.undo_2}/>
@@ -27,39 +25,19 @@ pub view Toolbar() {
         class="ghost icon"
         aria-label="Redo"
         data-tip="Redo"
-        disabled={not document.history.can_redo()}
+        disabled={not document.can_redo}
         on.click={document.step_forward()}
       >
         <Icon name={icons.redo_2}/>
       </button>
-      <menus.Menu class="ghost">
-        view label() { "Start from" <Icon name={icons.chevron_down}/> }
-        for sample in Sample.all {
-          <menus.MenuItem on.click={start_from(sample)}>{sample.title}</menus.MenuItem>
-        }
-      </menus.Menu>
       <button class="ghost" on.click={@is_copying = true}>"Copy as…"</button>
       <button class="primary" on.click={Window.print()}><Icon name={icons.printer}/>"Print"</button>
     </div>
+    <Letters/>
   </header>
   if @is_copying {
     <CopyDialog letter={document.letter} on.close={@is_copying = false}/>
   }
-}
-
-// There's only one saved letter, and Undo doesn't outlast the page.
-action start_from(sample: Sample) {
-  skip if running
-
-  may_replace = is_sample(document.letter.form)
-    or await dialog.confirm(
-      "Replace your letter?",
-      detail: "Only one letter is saved. Undo can bring yours back, but not once you've closed or reloaded this page, or made a change in another tab.",
-      accept: "Replace it",
-      decline: "Keep my letter",
-      is_destructive: true,
-    )
-  if may_replace { document.start_from(sample) }
 }
 
 view Readiness() {

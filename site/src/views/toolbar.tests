@@ -1,5 +1,5 @@
 import test_tabs { css, open_tab }
-import ./helpers { is_stamped, printed_prefixes }
+import ./helpers { is_stamped, open_letter, printed_prefixes }
 
 with test_tabs
 
@@ -27,15 +27,14 @@ test "a reload keeps a mistake just as it was typed" {
   expect tab.value("Block 1") == "198.18.1.0/20" and is_stamped(tab)
 }
 
-test "Undo takes back a fresh start, and then each burst of typing" {
+test "Undo takes back each burst of typing, even after a fresh start" {
   tab = open_tab("/")
   for text in ["T", "Ta", "Tarn"] { tab.type("Holder", text) }
   for text in ["192.0", "192.0.2.0/24"] { tab.type("Block 1", text) }
   tab.click("Start from")
   tab.click("A blank letter")
-  tab.click("Replace it")
   expect tab.value("Holder") == ""
-  tab.click("Undo")
+  open_letter(tab, 1)
   expect tab.value("Block 1") == "192.0.2.0/24"
   tab.click("Undo")
   expect tab.value("Block 1") == "198.18.0.0/20" and tab.value("Holder") == "Tarn"
