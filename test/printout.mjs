@@ -26,6 +26,7 @@ await withTab(async (tab) => {
     "Copy the letter": () => click("Copy as…"),
     "A blank letter": () => click("Start from"),
     "No reference": () => click("Letters"),
+    "Delete this letter?": () => click("Delete"),
     "Excluded by": () => click("Try 198.18.5.0/24"),
     "Permitted by": () => click("Try 198.18.4.0/24"),
     "· Withheld": async () => {

@@ -7,6 +7,9 @@ import ./views/paper { Paper }
 import ./views/toolbar { Toolbar }
 import ./views/trial_panel { TrialPanel }
 
+// Nothing can bring a deleted letter back.
+claim before shelf.remove(_) { dialog.confirm returned true }
+
 view Page() {
   // Until her letters have been read, there's no telling which one is open.
   if not shelf.is_loading { <Workspace/> }

@@ -11,16 +11,21 @@ import ./rules/samples { Sample }
 // The first letter stays in the slot where the page kept its only one. So there's nothing to move,
 // and a tab that still runs the older page is editing the same letter.
 pub const first_id = "{uuid.nil}"
+const first_key = "letter"
 
 pub var opened_on = today()
 
-live first = storage.slot("letter", Sample.valley.form(@opened_on))
+live first = storage.slot(first_key, Sample.valley.form(@opened_on))
 live added = storage.records<SavedLetter>("letters")
 
 pub live is_loading = @added.is_loading
 
+// A slot holds on to a value that it couldn't save, even once its key is removed.
+var is_first_deleted = false
+
 // Until anything has been saved, the slot's sample is her one letter.
-live has_first = @first.found is not none or @first.is_unreadable or @added.all.is_empty()
+live has_first = @added.all.is_empty()
+  or (not @is_first_deleted and (@first.found is not none or @first.is_unreadable))
 
 // They're in the order that they were added, and there's always at least one.
 pub live ids: List<Text> = (if @has_first { [first_id] } else { [] }) + @added.all.keys().sorted()
@@ -41,6 +46,13 @@ pub fn add(saved: SavedLetter) -> Text {
   id = "{uuid.v7_after(last, Clock.now(), Random.bytes(16))}"
   @added.set(id, saved)
   id
+}
+
+pub fn remove(id: Str) {
+  if @ids == [id] { _ = add(SavedLetter { form: Sample.blank.form(today()) }) }
+  if id != first_id { return @added.remove(id) }
+  _ = Storage.set(:local, first_key, none)
+  @is_first_deleted = true
 }
 
 pub fn make(id: Str, change: Change) {

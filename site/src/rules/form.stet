@@ -82,3 +82,7 @@ pub fn Form.lines(self, section: Section) -> edit List<Line> {
 
 // A line that was added and never filled in doesn't count.
 pub fn Line.is_unused(self) -> Bool { @text.is_blank() and @note.is_blank() }
+
+pub fn SavedLetter.for_another_carrier(self) -> SavedLetter {
+  SavedLetter { form: Form { ..@form, carrier: Party {}, reference: "" } }
+}

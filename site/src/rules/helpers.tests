@@ -23,3 +23,14 @@ pub fn form_of(held: [Str], withheld: [Str]) -> Form {
     withheld: List.filled_by(withheld.size, at => Line { text: withheld[at] }),
   }
 }
+
+// A finished letter that has been in force for nine months when a page test begins.
+pub fn r1() -> Form {
+  Form {
+    ..form_of(["198.18.0.0/20"], ["198.18.12.0/23"]),
+    reference: "R1",
+    issued: "2026-06-01",
+    starts: "2026-06-01",
+    ends: "2027-05-31",
+  }
+}

@@ -43,3 +43,7 @@ pub fn open_letter(tab: BrowserTab, number: Int) {
   tab.click("Letters")
   tab.click(css("[role=menuitemradio]:nth-of-type({number})"))
 }
+
+pub fn delete_letter(tab: BrowserTab) {
+  for target in ["Delete", "Delete it"] { tab.click(target) }
+}

@@ -1,7 +1,9 @@
 // The row of commands that open, add and remove whole letters.
 import icons { Icon }
+import widgets/dialog
 import widgets/menus
 import ../document
+import ../rules/form { Form }
 import ../rules/letter { Letter }
 import ../rules/samples { Sample }
 import ../rules/wording { date_text }
@@ -25,21 +27,42 @@ pub view Letters() {
         <menus.MenuItem on.click={document.start_from(sample)}>{sample.title}</menus.MenuItem>
       }
     </menus.Menu>
+    <button class="ghost small" on.click={document.add(document.saved.for_another_carrier())}>
+      "For another carrier"
+    </button>
+    <button class="ghost small" on.click={ask_to_delete(document.id, document.letter.form)}>
+      "Delete"
+    </button>
   </div>
 }
 
-view Summary(letter: Letter) {
-  form = letter.form
+// It's given the id, since another letter may be open by the time that she answers.
+action ask_to_delete(id: Text, form: Form) {
+  skip if running
 
+  is_agreed = await dialog.confirm(
+    "Delete this letter?",
+    detail: "{carrier_of(form)} · {reference_and_date(form)}. Undo can't bring it back, and deleting it doesn't revoke it.",
+    accept: "Delete it",
+    decline: "Keep it",
+    is_destructive: true,
+  )
+  if is_agreed { shelf.remove(id) }
+}
+
+view Summary(letter: Letter) {
   <span class="summary">
-    <b>"{or_else(form.carrier.name, "No carrier")} "</b>
-    <small class="muted">
-      "{or_else(form.reference, "No reference")} · {date_text(form.issued)} "
-    </small>
+    <b>"{carrier_of(letter.form)} "</b>
+    <small class="muted">"{reference_and_date(letter.form)} "</small>
   </span>
   if letter.is_draft() { <span class="badge danger">"Draft"</span> }
 }
 
-fn or_else(text: Str, stand_in: Str) -> Text {
-  if text.is_blank() { stand_in } else { text.trim() }
+fn carrier_of(form: Form) -> Text {
+  if form.carrier.name.is_blank() { "No carrier" } else { form.carrier.name.trim() }
+}
+
+fn reference_and_date(form: Form) -> Text {
+  reference = if form.reference.is_blank() { "No reference" } else { form.reference.trim() }
+  "{reference} · {date_text(form.issued)}"
 }

@@ -1,5 +1,6 @@
 import test_tabs { css, open_tab }
-import ./helpers { listed, open_letter, add_sample }
+import ../rules/helpers as rule_helpers { r1 }
+import ./helpers { add_sample, delete_letter, listed, open_letter, open_saved, printed_prefixes }
 
 with test_tabs
 
@@ -26,4 +27,70 @@ test "a reload keeps the same letter open, and a new tab opens the first" {
   tab.click("Letters")
   expect tab.texts(css("[aria-checked=true] b")) == ["Fathom Subsea"]
   expect open_tab("/").value("Carrier") == "Longwater Transit"
+}
+
+test "a copy for another carrier needs just that carrier's name and AS number" {
+  tab = open_saved(r1())
+  expect listed(tab) == ["Longwater Transit R1 · 1 June 2026"]
+  tab.click("For another carrier")
+  expect listed(tab)[1] == "No carrier No reference · 1 June 2026 Draft"
+  expect tab.is_visible("Draft: 2 things to fix") and tab.value("Carrier's address") == ""
+  expect printed_prefixes(tab) == ["198.18.0.0/21", "198.18.8.0/22", "198.18.14.0/23"]
+  expect tab.texts(css(".clause-signature h3")) == ["9 Signature"]
+  tab.type("Carrier", "Haul")
+  tab.type("Carrier's AS", "64511")
+  expect tab.is_visible("Ready to sign")
+}
+
+test "two letters are edited in turn, each in its own tab, and Undo takes back just one edit" {
+  first = open_saved(r1())
+  second = open_tab("/")
+  second.click("For another carrier")
+  for (label, text) in [("Holder", "Tarn"), ("Signed by", "Ada")] {
+    first.type(label, "{text} 1")
+    second.type(label, "{text} 2")
+  }
+
+  first.click("Undo")
+  for tab in [first, second] { tab.reload() }
+  labels = ["Reference", "Holder", "Signed by"]
+  expect labels.map(label => first.value(label)) == ["R1", "Tarn 1", "Imogen Okafor"]
+  expect labels.map(label => second.value(label)) == ["", "Tarn 2", "Ada 2"]
+}
+
+test "deleting asks first, and a deleted letter stays deleted" {
+  tab = open_saved(r1())
+  add_sample(tab, :island)
+  both = listed(tab)
+  number = each(1, 2)
+  open_letter(tab, number)
+  for target in ["Delete", "Keep it"] { tab.click(target) }
+  expect listed(tab) == both
+  delete_letter(tab)
+  expect listed(tab) == [both[2 - number]]
+  tab.reload()
+  expect listed(tab) == [both[2 - number]]
+}
+
+test "deleting the last letter leaves a blank one" {
+  tab = open_tab("/")
+  tab.set_storage_full(each(false, true))
+  for _ in 0..2 {
+    tab.type("Carrier", "Haul")
+    delete_letter(tab)
+    expect listed(tab) == ["No carrier No reference · 1 March 2027 Draft"]
+    expect tab.value("Block 1") == "" and tab.is_disabled("Undo")
+  }
+}
+
+test "agreeing to delete a letter that another tab has just deleted takes no other" {
+  (first, second) = (open_saved(r1()), open_tab("/"))
+  add_sample(first, :island)
+  number = each(1, 2)
+  kept = listed(first)[2 - number]
+  for tab in [first, second] { open_letter(tab, number) }
+  first.click("Delete")
+  delete_letter(second)
+  first.click("Delete it")
+  expect listed(first) == [kept] and listed(second) == [kept]
 }
