@@ -18,7 +18,7 @@ live chosen = storage.slot<Text>("open-letter", shelf.first_id, area: :session)
 
 pub live id = if shelf.ids.has(@chosen.value) { @chosen.value } else { shelf.ids[0] }
 pub live saved = shelf.letter(@id)
-pub live letter = Letter(@saved.form)
+pub live letter = Letter(@saved.form, earlier: @saved.earlier)
 pub live cautions = caution.cautions(@letter, shelf.opened_on)
 
 pub live can_undo = is_undoable() and @steps_by_id[@id].history.can_undo()

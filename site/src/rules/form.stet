@@ -1,5 +1,6 @@
 // Everything that the engineer has entered, exactly as she typed it. This is all that's saved.
 import json { Json }
+import time { Date }
 import ./grant { Limits }
 
 pub data Party { name: Text = "", asn: Text = "", address: Text = "" }
@@ -33,8 +34,8 @@ pub data Form {
 
 pub Form is Json
 
-// One of her letters, as it's kept.
-pub data SavedLetter { form: Form }
+// One of her letters, as it's kept. `earlier` is the letter that it replaces, as that stood then.
+pub data SavedLetter { form: Form, earlier: Form? = none }
 
 pub SavedLetter is Json
 
@@ -85,4 +86,11 @@ pub fn Line.is_unused(self) -> Bool { @text.is_blank() and @note.is_blank() }
 
 pub fn SavedLetter.for_another_carrier(self) -> SavedLetter {
   SavedLetter { form: Form { ..@form, carrier: Party {}, reference: "" } }
+}
+
+pub fn SavedLetter.replacement(self, today: Date) -> SavedLetter {
+  SavedLetter {
+    form: Form { ..@form, reference: "", issued: "{today}", starts: "{today}" },
+    earlier: @form,
+  }
 }

@@ -7,8 +7,8 @@ import ./letter { Letter }
 import ./notation { prefix_text }
 import ./prefix { Prefix }
 import ./wording {
-  Clause, Item, date_text, entries, held_items, or_gap, totals, unread_lines, withheld_items,
-  wording,
+  Clause, Item, clauses, date_text, entries, held_items, or_gap, totals, unread_lines,
+  withheld_items, wording,
 }
 
 pub table Format | title: Str {
@@ -56,8 +56,8 @@ fn plain_text(letter: Letter) -> Text {
   if letter.is_draft() { lines.push("*** DRAFT: GRANTS NO AUTHORITY ***") }
   lines.push("Date: {date_text(letter.form.issued)}")
   if not letter.form.reference.is_blank() { lines.push("Reference: {letter.form.reference}") }
-  for clause in Clause.all {
-    lines.push("\n{clause.number}. {clause.title.upper_ascii()}")
+  for clause in clauses(letter) {
+    lines.push("\n{clause.number_in(letter)}. {clause.title.upper_ascii()}")
     lines.push(wording(letter, clause))
     lines.append(particulars(letter, clause).map(line => "  {line}"))
   }

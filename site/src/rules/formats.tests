@@ -34,11 +34,13 @@ expect lines_of(:text).filter(line => line.starts_with("  ")) == [
 ]
 
 test "the plain text has every clause's wording under its heading" {
-  letter = Letter(form_of(["198.18.0.0/22"], []))
+  letter = Letter(form_of(["198.18.0.0/22"], []), earlier: each(none, some(helpers.r1())))
   text = plain_text(letter)
-  for clause in Clause.all {
-    expect text.contains("{clause.title.upper_ascii()}\n{wording(letter, clause)}")
+  for at, clause in clauses(letter) {
+    expect text.contains("\n{at + 1}. {clause.title.upper_ascii()}\n{wording(letter, clause)}")
   }
+
+  expect clauses(letter).size == if letter.earlier is none { 9 } else { 10 }
 }
 
 test "an IPv6 filter has the IPv6 limit" {

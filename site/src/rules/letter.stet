@@ -18,6 +18,7 @@ pub data Problem { spot: Spot, message: Text, fixes: List<Text> = [] }
 
 pub type Letter {
   pub readonly form: Form,
+  pub readonly earlier: Form?,
   pub readonly grant: Grant,
   pub readonly problems: List<Problem>,
 }
@@ -32,7 +33,7 @@ pub type Letter {
   claim every line in @form.withheld {
     line.is_unused() or range_on(line) is not none or @problems.size > 0
   }
-  claim @problems.is_empty() == is_finished(@form)
+  claim @problems.is_empty() == (is_finished(@form) and may_replace(@form, @earlier))
   // Nothing that she typed as withheld is ever granted.
   claim every route: Prefix {
     if @grant.allows(route) { is_clear_of_withheld(@form, route) }
@@ -97,28 +98,44 @@ pub spec fn has_dates(form: Form) -> Bool {
     and (form.is_open_ended or (Date.parse(form.ends) is some(last) and first <= last))
 }
 
-pub fn Letter.new(form: Form) -> Letter {
-  claim result.form == form
+// A replacement has a reference of its own, and is to the same carrier.
+pub spec fn may_replace(form: Form, earlier: Form?) -> Bool {
+  replaced = earlier else return true
+  can_be_seen(form.reference)
+    and not is_same_reference(form.reference, replaced.reference)
+    and read_asn(form.carrier.asn) == read_asn(replaced.carrier.asn)
+}
+
+pub fn Letter.new(form: Form, earlier: Form? = none) -> Letter {
+  claim result.form == form and result.earlier == earlier
 
   held = form.held.filter_map(line => block_on(line))
   withheld = form.withheld.filter_map(line => range_on(line))
-  problems =
-    line_problems(form, :held, held) + line_problems(form, :withheld, held) + field_problems(form)
+  problems = line_problems(form, :held, held)
+    + line_problems(form, :withheld, held)
+    + field_problems(form, earlier)
   prove every range in withheld {
     any line in form.withheld { not is_bare(line) and range_on(line) == range }
   }
 
-  Letter { form, grant: Grant(held, withheld, form.limits), problems }
+  Letter { form, earlier, grant: Grant(held, withheld, form.limits), problems }
 }
 
 pub fn Letter.is_draft(self) -> Bool {
-  claim result != is_finished(@form)
+  claim result != (is_finished(@form) and may_replace(@form, @earlier))
 
   // The harm to rule out is a signed letter with a blank in it, where anyone could write a name.
   claim if @form.holder.name.is_blank()
       or @form.carrier.name.is_blank()
       or @form.signer.is_blank() {
     result
+  }
+
+  // Nor may a signed letter revoke another carrier's, or seem to revoke itself.
+  claim if @earlier is some(replaced) and not result {
+    read_asn(@form.carrier.asn) is some(carrier)
+      and read_asn(replaced.carrier.asn) == carrier
+      and @form.reference != replaced.reference
   }
 
   @problems.size > 0
@@ -169,9 +186,7 @@ fn misses(line: Line, blocks: [Prefix]) -> Bool {
 }
 
 // A second address in a pasted row becomes its note, and would be printed as if it counted.
-pub fn has_address_for_note(line: Line) -> Bool {
-  starts_with_address(unicode.trim_where(line.note, char => not has_ink(char)))
-}
+pub fn has_address_for_note(line: Line) -> Bool { starts_with_address(inked(line.note)) }
 
 fn line_problems(form: Form, section: Section, blocks: [Prefix]) -> List<Problem> {
   claim every line in form.lines(section) {
@@ -210,12 +225,12 @@ fn line_problems(form: Form, section: Section, blocks: [Prefix]) -> List<Problem
   problems
 }
 
-fn field_problems(form: Form) -> List<Problem> {
-  claim result.is_empty() == (has_parties(form) and has_dates(form))
+fn field_problems(form: Form, earlier: Form?) -> List<Problem> {
+  claim result.is_empty() == (has_parties(form) and has_dates(form) and may_replace(form, earlier))
 
   Field.all.filter_map(field => Problem {
     spot: :field(field),
-    message: try complaint(form, field),
+    message: complaint(form, field) else try replacement_complaint(form, try earlier, field),
   })
 }
 
@@ -232,6 +247,23 @@ fn complaint(form: Form, field: Field) -> Text? {
     else => none
   }
 }
+
+fn replacement_complaint(form: Form, earlier: Form, field: Field) -> Text? {
+  match field {
+    :reference if not is_visible(form.reference) => "Give the replacement a reference."
+    :reference if is_same_reference(form.reference, earlier.reference) =>
+      "This is the earlier letter's reference. Give a new one."
+    :carrier_asn if read_asn(form.carrier.asn) != read_asn(earlier.carrier.asn) => "The earlier letter is to {earlier.carrier.asn.trim()}. A letter to one carrier can't revoke another's."
+    else => none
+  }
+}
+
+pub fn is_same_reference(a: Str, b: Str) -> Bool {
+  unicode.name_key(inked(a)) == unicode.name_key(inked(b))
+}
+
+// The text without the spaces and invisible characters at its ends.
+pub fn inked(text: Str) -> Str { unicode.trim_where(text, char => not has_ink(char)) }
 
 fn is_visible(text: Str) -> Bool {
   claim result == can_be_seen(text)

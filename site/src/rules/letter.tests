@@ -149,3 +149,23 @@ test "nor is a note that only looks like an address at first" {
   )
   expect spots(with_note(each(Section.all), note)) == []
 }
+
+fn replacement_spots(earlier_reference: Str, reference: Str, carrier_asn: Str) -> List<Spot> {
+  var form = Form { ..helpers.r1(), reference }
+  form.carrier.asn = carrier_asn
+  letter = Letter(form, earlier: Form { ..helpers.r1(), reference: earlier_reference })
+  letter.problems.map(problem => problem.spot)
+}
+
+test replacement_spots {
+  "R1", "R2", " as 064510"           => []
+  "R1", "R 1", "64510"               => []
+  "", "R1", "64510"                  => []
+  "", "", "64510"                    => [:field(:reference)]
+  "R1", "\u{200b} ", "64510"         => [:field(:reference)]
+  " R1", "r1\u{a0}\u{200b}", "64510" => [:field(:reference)]
+  "Été", "éTE\u{301}", "64510"       => [:field(:reference)]
+  "R1", "R2", "64511"                => [:field(:carrier_asn)]
+  "R1", "R2", ""                     => [:field(:carrier_asn)]
+  "R1", "R1", "x"                    => [:field(:carrier_asn), :field(:reference)]
+}

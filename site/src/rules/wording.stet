@@ -4,9 +4,9 @@ import time { Date }
 import zone
 import ./amount { amount }
 import ./asn { read_asn }
-import ./form { Party, Section }
+import ./form { Form, Party, Section }
 import ./grant { Grant, is_all_granted }
-import ./letter { Letter, block_on, mistake_on, range_on }
+import ./letter { Letter, block_on, inked, mistake_on, range_on }
 import ./notation { prefix_text, range_text, span_text, spells_prefix }
 import ./prefix { Family, Prefix }
 import ./remainder { remainder }
@@ -20,7 +20,17 @@ pub table Clause | number: Int | title: Str {
   withheld       | 6           | "Ranges withheld"
   prefixes       | 7           | "Prefixes covered"
   smallest       | 8           | "Smallest pieces"
+  replaced       | 9           | "Letter replaced"
   signature      | 9           | "Signature"
+}
+
+pub fn clauses(letter: Letter) -> List<Clause> {
+  Clause.all.filter(clause => clause != :replaced or letter.earlier is not none)
+}
+
+// Only the signature's number depends on the letter, since it moves down in a replacement.
+pub fn Clause.number_in(self, letter: Letter) -> Int {
+  if self == :signature and letter.earlier is not none { @number + 1 } else { @number }
 }
 
 // The number of the clause's item at this position, such as "7.1".
@@ -50,8 +60,15 @@ pub fn wording(letter: Letter, clause: Clause) -> Text {
       + "Each may be announced whole or in pieces, subject to clause {Clause.smallest.number}."
     :smallest => "No route may be more specific than /{form.limits.ipv4} in IPv4 or /{form.limits.ipv6} in IPv6, "
       + "even if clause {Clause.prefixes.number} lists it."
+    :replaced => revocation(letter.earlier else panic("only a replacement has this clause"))
     :signature => "I am authorized to sign this letter for the Holder."
   }
+}
+
+fn revocation(earlier: Form) -> Text {
+  reference = inked(earlier.reference)
+  "From its first day, this letter replaces and revokes the letter dated {date_text(earlier.issued)}"
+    + if reference.is_empty() { "." } else { " (reference {reference})." }
 }
 
 pub fn or_gap(text: Str) -> Text {

@@ -63,3 +63,9 @@ test "an IPv6 entry is measured in its own units, against its own limit" {
     },
   ]
 }
+
+test "clause 9 has no parentheses if the earlier letter had no reference" {
+  earlier = Form { ..helpers.r1(), reference: each("", " ", "\u{200b}") }
+  expect wording(Letter(helpers.r1(), earlier: earlier), :replaced)
+    == "From its first day, this letter replaces and revokes the letter dated 1 June 2026."
+}

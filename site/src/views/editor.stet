@@ -39,7 +39,7 @@ pub view Editor() {
       </div>
     </Group>
     <Group title="Parties" clauses={[:holder, :carrier, :authority]}><Parties/></Group>
-    <Group title="Dates" clauses={[:term]}><Dates/></Group>
+    <Group title="Dates" clauses={[:term, :replaced]}><Dates/></Group>
     <Group title="Signature" clauses={[:signature]}>
       <div class="fields even">
         <TextField field={:signer}/>
@@ -54,14 +54,15 @@ view Group(title: Str, clauses: [Clause], children: view()) {
   <section>
     <header>
       <h2>{title}</h2>
-      for clause in clauses {
+      for clause in wording.clauses(document.letter).filter(it => clauses.has(it)) {
+        number = clause.number_in(document.letter)
         <button
           class="plain"
-          aria-label="Show clause {clause.number}"
-          data-tip="Show clause {clause.number}"
-          on.click={Window.scroll_to("clause-{clause.number}")}
+          aria-label="Show clause {number}"
+          data-tip="Show clause {number}"
+          on.click={Window.scroll_to("clause-{number}")}
         >
-          "{clause.number}"
+          "{number}"
         </button>
       }
     </header>

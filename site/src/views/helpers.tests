@@ -1,6 +1,7 @@
 import json
 import test_tabs { BrowserTab, css, open_blank_tab, open_tab }
 import ../rules/form { Form }
+import ../rules/helpers as rule_helpers { r1 }
 import ../rules/samples { Sample }
 
 // Opens the first sample, cut down to one block and one range.
@@ -46,4 +47,12 @@ pub fn open_letter(tab: BrowserTab, number: Int) {
 
 pub fn delete_letter(tab: BrowserTab) {
   for target in ["Delete", "Delete it"] { tab.click(target) }
+}
+
+// Opens a fresh replacement of R1, which has the reference R2.
+pub fn open_r2() -> BrowserTab {
+  tab = open_saved(r1())
+  tab.click("Replace this letter")
+  tab.type("Reference", "R2")
+  tab
 }

@@ -17,7 +17,8 @@ pub view Letters() {
       }
       for id in shelf.ids {
         <menus.RadioItem checked={id == document.id} on.click={document.open(id)}>
-          <Summary letter={Letter(shelf.letter(id).form)}/>
+          saved = shelf.letter(id)
+          <Summary letter={Letter(saved.form, earlier: saved.earlier)}/>
         </menus.RadioItem>
       }
     </menus.Menu>
@@ -29,6 +30,13 @@ pub view Letters() {
     </menus.Menu>
     <button class="ghost small" on.click={document.add(document.saved.for_another_carrier())}>
       "For another carrier"
+    </button>
+    <button
+      class="ghost small"
+      disabled={document.letter.is_draft()}
+      on.click={document.add(document.saved.replacement(shelf.today()))}
+    >
+      "Replace this letter"
     </button>
     <button class="ghost small" on.click={ask_to_delete(document.id, document.letter.form)}>
       "Delete"

@@ -1,6 +1,8 @@
-import test_tabs { css, open_tab }
+import test_tabs { css, open_tab, role }
 import ../rules/helpers as rule_helpers { r1 }
-import ./helpers { add_sample, delete_letter, listed, open_letter, open_saved, printed_prefixes }
+import ./helpers {
+  add_sample, delete_letter, listed, open_letter, open_r2, open_saved, printed_prefixes,
+}
 
 with test_tabs
 
@@ -93,4 +95,42 @@ test "agreeing to delete a letter that another tab has just deleted takes no oth
   delete_letter(second)
   first.click("Delete it")
   expect listed(first) == [kept] and listed(second) == [kept]
+}
+
+test "a replacement is a draft until it has a new reference, and while it's to another carrier" {
+  tab = open_saved(r1())
+  tab.click("Replace this letter")
+  expect listed(tab)
+    == ["Longwater Transit R1 · 1 June 2026", "Longwater Transit No reference · 1 March 2027 Draft"]
+  expect tab.has_text(css("#clause-3"), "from 1 March 2027 through 31 May 2027")
+  expect tab.is_disabled("Replace this letter")
+  for target in ["Copy as…", role(:tab, "Junos")] { tab.click(target) }
+  expect tab.texts(role(:tabpanel)) == ["A draft has no router filter. Fix the letter first."]
+  for target in ["Close", "Draft: 1 thing to fix"] { tab.click(target) }
+  expect tab.is_focused("Reference")
+  tab.type("Reference", " r1 ")
+  expect tab.texts(css(".readiness")) == ["Draft: 1 thing to fix"]
+  tab.type("Reference", "R2")
+  expect tab.texts(css(".readiness")) == ["Ready to sign"] and tab.is_enabled("Replace this letter")
+  expect tab.texts(css("#clause-9 h3, #clause-9 .wording, #clause-10 h3")) == [
+    "9 Letter replaced",
+    "From its first day, this letter replaces and revokes the letter dated 1 June 2026 (reference R1).",
+    "10 Signature",
+  ]
+  expect tab.is_visible("Show clause 9") and tab.is_visible("Show clause 10")
+
+  tab.type("Carrier's AS", "64510")
+  expect tab.is_visible("Ready to sign")
+  for text in ["AS64511", "x"] {
+    tab.type("Carrier's AS", text)
+    tab.click("Draft: 1 thing to fix")
+    expect tab.is_focused("Carrier's AS")
+  }
+}
+
+test "a replacement's copy for another carrier replaces nothing" {
+  tab = open_r2()
+  tab.click("For another carrier")
+  expect tab.texts(css("#clause-9 h3")) == ["9 Signature"] and tab.count(css("#clause-10")) == 0
+  expect tab.is_visible("Draft: 2 things to fix") and not tab.is_visible("Show clause 10")
 }

@@ -25,6 +25,7 @@ pub view Paper(letter: Letter) {
       </ClauseBox>
       <ClauseBox letter={letter} clause={:prefixes}><Schedule grant={letter.grant}/></ClauseBox>
       <ClauseBox letter={letter} clause={:smallest}/>
+      if letter.earlier is not none { <ClauseBox letter={letter} clause={:replaced}/> }
       <ClauseBox letter={letter} clause={:signature}><Signature letter={letter}/></ClauseBox>
     </div>
     if letter.is_draft() { <div class="watermark" aria-hidden="true">"Draft"</div> }
@@ -48,12 +49,14 @@ view Heading(letter: Letter) {
 }
 
 view ClauseBox(letter: Letter, clause: Clause, children: view()) {
+  number = clause.number_in(letter)
+
   <section
-    id="clause-{clause.number}"
+    id="clause-{number}"
     class="clause clause-{clause.name}"
-    class.cited={probe.cites("{clause.number}")}
+    class.cited={probe.cites("{number}")}
   >
-    <h3><span>"{clause.number}"</span>" {clause.title}"</h3>
+    <h3><span>"{number}"</span>" {clause.title}"</h3>
     <p class="wording">{wording(letter, clause)}</p>
     children()
   </section>
