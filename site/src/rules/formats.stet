@@ -7,8 +7,8 @@ import ./letter { Letter }
 import ./notation { prefix_text }
 import ./prefix { Prefix }
 import ./wording {
-  Clause, Item, clauses, date_text, entries, held_items, or_gap, totals, unread_lines,
-  withheld_items, wording,
+  Clause, Item, Listing, changed_terms, listings, clauses, date_text, entries, held_items, or_gap,
+  totals, unread_lines, withheld_items, wording,
 }
 
 pub table Format | title: Str {
@@ -73,6 +73,8 @@ fn particulars(letter: Letter, clause: Clause) -> List<Text> {
     :prefixes => entries(letter.grant)
         .map(it => "{it.number}  {it.prefix.pad_end(20)}  may announce: {it.terms}")
       + totals(letter.grant)
+    :replaced if letter.replaced() is some(earlier) =>
+      listings(earlier.grant, letter.grant).flat_map(listing_lines) + changed_terms(earlier, letter)
     :signature =>
       [or_gap(form.signer), form.signer_title, form.contact].filter(line => not line.is_blank())
     else => []
@@ -80,3 +82,10 @@ fn particulars(letter: Letter, clause: Clause) -> List<Text> {
 }
 
 fn item_line(item: Item) -> Text { "{item.number}  {item.text.pad_end(20)}  {item.note}".trim() }
+
+fn listing_lines(listing: Listing) -> List<Text> {
+  if listing.prefixes.is_empty() { return ["{listing.title}: None"] }
+  var lines: List<Text> = ["{listing.title}:"]
+  if listing.demand is some(demand) { lines.push("  {demand}") }
+  lines + listing.prefixes.map(prefix => "  {prefix}")
+}

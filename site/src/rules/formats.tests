@@ -50,3 +50,19 @@ test "an IPv6 filter has the IPv6 limit" {
   expect junos.text(junos.terms_for(grant), filter_name(grant)).lines()[1]
     == "set policy-options policy-statement LOA-d21a2e6a term ipv6 from route-filter 2001:db8::/32 upto /48"
 }
+
+test "the plain text has clause 9's empty lists, and a sentence for each changed term" {
+  earlier = helpers.r1()
+  var form = copy earlier
+  form.origin = :carrier
+  form.limits.ipv4 = 25
+  form.limits.ipv6 = 44
+  expect particulars(Letter(form, earlier: earlier), :replaced) == [
+    "Withdrawn: None",
+    "Added: None",
+    "No longer whole: None",
+    "The origin changes from AS64500 to AS64510.",
+    "The smallest piece in IPv4 changes from /24 to /25.",
+    "The smallest piece in IPv6 changes from /48 to /44.",
+  ]
+}

@@ -141,6 +141,13 @@ pub fn Letter.is_draft(self) -> Bool {
   @problems.size > 0
 }
 
+// The letter that this one replaces, as it stood.
+pub fn Letter.replaced(self) -> Letter? {
+  claim result?.form == @earlier
+
+  Letter(try @earlier)
+}
+
 pub fn Letter.problem_at(self, spot: Spot) -> Problem? {
   @problems.first_where(problem => problem.spot == spot)
 }

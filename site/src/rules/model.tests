@@ -18,6 +18,23 @@ pub fn Gap.meets(self, net: Net) -> Bool {
   not (net.last().is_before(@first) or @last.is_before(net.first))
 }
 
+pub fn Gap.has_all(self, net: Net) -> Bool {
+  not (net.first.is_before(@first) or @last.is_before(net.last()))
+}
+
+// From the first address, takes the widest nets that fit, one after another.
+pub fn Gap.nets(self) -> List<Net> {
+  var nets = List<Net>(), next = @first
+  while not @last.is_before(next) {
+    var length = 0
+    while not @has_all(net_around(next, length)) { length += 1 }
+    nets.push(net_around(next, length))
+    next = net_around(next, length).last().next() else break
+  }
+
+  nets
+}
+
 // A gap that's exactly one net is typed as a prefix.
 pub fn Gap.text(self) -> Text {
   for length in 0..=width_of(@first) {
@@ -106,6 +123,41 @@ pub fn Model.schedule(self) -> List<Net> {
   }
 
   nets
+}
+
+// The smallest piece that has this address.
+fn Model.piece(self, address: Addr) -> Net { net_around(address, @limit(address)) }
+
+fn Model.is_usable(self, address: Addr) -> Bool { @permits(@piece(address)) }
+
+// The unbroken runs of addresses that are usable under this letter and not under the other.
+pub fn Model.usable_less(self, other: Model) -> List<Gap> {
+  // Whether an address is usable can only change at an end of a piece that has an edge in it.
+  var starts: List<Addr> = [:v4(0), :v6(0, 0)]
+  for model in [self, other] {
+    for piece in model.edges().map(edge => model.piece(edge)) {
+      starts.push(piece.first)
+      if piece.last().next() is some(next) { starts.push(next) }
+    }
+  }
+
+  starts = Set.of(starts).keys()
+  starts.sort_with((a, b) => a.is_before(b))
+  var runs = List<Gap>(), is_in_run = false
+  for start in starts {
+    is_lost = @is_usable(start) and not other.is_usable(start)
+    if is_in_run and start.previous() is some(last) and not is_lost {
+      runs[runs.size - 1].last = last
+    }
+
+    if is_lost and (not is_in_run or start.previous() is none) {
+      runs.push(Gap { first: start, last: net_around(start, 0).last() })
+    }
+
+    is_in_run = is_lost
+  }
+
+  runs
 }
 
 // The number of the clause or the item that decides a route.

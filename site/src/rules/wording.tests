@@ -69,3 +69,14 @@ test "clause 9 has no parentheses if the earlier letter had no reference" {
   expect wording(Letter(helpers.r1(), earlier: earlier), :replaced)
     == "From its first day, this letter replaces and revokes the letter dated 1 June 2026."
 }
+
+test "an origin has changed just if its number has" {
+  earlier = Letter(helpers.r1())
+  var form = helpers.r1()
+  form.holder.asn = "64500"
+  expect changed_terms(earlier, Letter(form)) == []
+  form.holder.asn = "64501"
+  expect changed_terms(earlier, Letter(form)) == ["The origin changes from AS64500 to AS64501."]
+  form.carrier.asn = "64500"
+  expect changed_terms(earlier, Letter(Form { ..form, origin: :carrier })) == []
+}

@@ -56,3 +56,6 @@ pub fn open_r2() -> BrowserTab {
   tab.type("Reference", "R2")
   tab
 }
+
+// Clause 9's three lists, and then its sentences.
+pub fn changes(tab: BrowserTab) -> List<Text> { tab.texts(css("#clause-9 :is(dd, .changed-term)")) }

@@ -3,6 +3,7 @@ import ../probe
 import ../rules/form { Section }
 import ../rules/letter { Letter }
 import ../rules/wording { Clause, date_text, or_gap, unread_lines, withheld_items, wording }
+import ./changes { Changes }
 import ./item { ItemLine }
 import ./rulers { Rulers }
 import ./schedule { Schedule }
@@ -25,7 +26,11 @@ pub view Paper(letter: Letter) {
       </ClauseBox>
       <ClauseBox letter={letter} clause={:prefixes}><Schedule grant={letter.grant}/></ClauseBox>
       <ClauseBox letter={letter} clause={:smallest}/>
-      if letter.earlier is not none { <ClauseBox letter={letter} clause={:replaced}/> }
+      if letter.replaced() is some(earlier) {
+        <ClauseBox letter={letter} clause={:replaced}>
+          <Changes letter={letter} earlier={earlier}/>
+        </ClauseBox>
+      }
       <ClauseBox letter={letter} clause={:signature}><Signature letter={letter}/></ClauseBox>
     </div>
     if letter.is_draft() { <div class="watermark" aria-hidden="true">"Draft"</div> }

@@ -1,5 +1,6 @@
 // Where the letter's lines break, on paper and in windows of different widths.
 import test_tabs { BrowserTab, css }
+import ../rules/grant { Limits }
 import ../rules/helpers as rule_helpers { form_of }
 import ./helpers { open_saved, printed_prefixes }
 
@@ -39,7 +40,7 @@ fn broken(tab: BrowserTab, selector: Str) -> List<Text> {
 }
 
 const numbers = "td.entry-number .figures"
-const prefixes = "td.entry-prefix .figures"
+const prefixes = ":is(td.entry-prefix, .listed) .figures"
 
 // What has to hold of every letter, wherever it's shown.
 fn expect_legible(tab: BrowserTab, medium: Medium) {
@@ -126,4 +127,22 @@ test "a prefix stays whole on paper that's narrower than A4" {
   show_on(tab, :a4)
   tab.resize(500, 800)
   expect broken(tab, prefixes) == []
+}
+
+test "clause 9's prefixes are as legible as clause 7's" {
+  set_time_limit(5m)
+  stem = "dddd{":dddd".repeat(6)}"
+  var form = form_of(["200.200.200.192/27", "{stem}:ddd0/124"], ["{stem}:ddd0/128"])
+  form.limits = Limits { ipv4: 32, ipv6: 128 }
+  tab = open_saved(form)
+  tab.click("Replace this letter")
+  tab.type("Block 1", "200.200.200.200/32")
+  tab.type("Range 1", "{stem}:ddd9-{stem}:ddde")
+  expect tab.count(css(".listed")) == 12
+  for medium in Medium.all { expect_legible(tab, medium) }
+  show_on(tab, :phone)
+  expect broken(tab, ".listed .figures").all(text => text.starts_with(stem))
+  show_on(tab, :a4)
+  tab.resize(360, 800)
+  expect broken(tab, ".listed .figures") == []
 }

@@ -1,0 +1,68 @@
+// What a replacement changes for the carrier.
+import ./grant { Grant }
+import ./prefix { Address, Prefix, covers, touches }
+import ./remainder { are_apart, remainder }
+
+// Each list is in order of address, with IPv4 first.
+pub data Difference { withdrawn: List<Prefix>, added: List<Prefix>, no_longer_whole: List<Prefix> }
+
+pub spec fn is_usable(grant: Grant, address: Address) -> Bool {
+  any entry in grant.prefixes {
+    entry.contains(address) and entry.length() <= grant.limits.longest(entry.family)
+  }
+}
+
+pub spec fn is_lost(from: Grant, to: Grant, address: Address) -> Bool {
+  is_usable(from, address) and not is_usable(to, address)
+}
+
+pub spec fn lists_losses(from: Grant, to: Grant, prefixes: [Prefix]) -> Bool {
+  every address: Address { covers(prefixes, address) == is_lost(from, to, address) }
+}
+
+// The list is exact and has no overlaps, and no other that's exact is shorter.
+pub spec fn is_best_list_of_losses(from: Grant, to: Grant, prefixes: [Prefix]) -> Bool {
+  lists_losses(from, to, prefixes) and are_apart(prefixes) and every rival: List<Prefix> {
+    if lists_losses(from, to, rival) { prefixes.size <= rival.size }
+  }
+}
+
+pub spec fn is_partly_lost(from: Grant, to: Grant, entry: Prefix) -> Bool {
+  (any address: Address { entry.contains(address) and is_lost(from, to, address) })
+    and (any address: Address { entry.contains(address) and not is_lost(from, to, address) })
+}
+
+pub fn difference(before: Grant, after: Grant) -> Difference {
+  claim is_best_list_of_losses(before, after, result.withdrawn)
+  claim is_best_list_of_losses(after, before, result.added)
+  claim every entry: Prefix {
+    result.no_longer_whole.has(entry)
+      == (before.prefixes.has(entry) and is_partly_lost(before, after, entry))
+  }
+
+  // The harm to rule out is a carrier that heeds clause 9, and still announces what it may not, or
+  // that drops a route which is still permitted.
+  claim every route: Prefix {
+    if before.allows(route) {
+      after.allows(route)
+        == (not touches(result.withdrawn, route)
+          and route.length() <= after.limits.longest(route.family))
+    }
+  }
+
+  (was_usable, now_usable) = (usable(before), usable(after))
+  withdrawn = remainder(was_usable, now_usable)
+  Difference {
+    withdrawn,
+    added: remainder(now_usable, was_usable),
+    no_longer_whole: before.prefixes.filter(
+      entry => touches(withdrawn, entry) and not covers(withdrawn, entry)
+    ),
+  }
+}
+
+fn usable(grant: Grant) -> List<Prefix> {
+  claim every address: Address { covers(result, address) == is_usable(grant, address) }
+
+  grant.prefixes.filter(entry => entry.length() <= grant.limits.longest(entry.family))
+}
