@@ -32,7 +32,23 @@ pub fn cautions(letter: Letter, today: Date) -> List<Caution> {
     })
   }
 
+  if days_between(letter) is some((first, last)) {
+    (from, through) = (date_text("{first}"), date_text("{last}"))
+    days = if first == last { "on {from}" } else { "from {from} through {through}" }
+    message = "Neither this letter nor the one that it replaces is in force {days}."
+    found.push(Caution { clause: :term, message })
+  }
+
   found
+}
+
+// The first and last of the days after the earlier letter has run out, and before this one begins.
+fn days_between(letter: Letter) -> (Date, Date)? {
+  earlier = try letter.earlier
+  if earlier.is_open_ended { return none }
+  first = try Date.parse(earlier.ends)?.plus_days(1)
+  last = try Date.parse(letter.form.starts)?.plus_days(-1)
+  if first <= last { (first, last) } else { none }
 }
 
 fn overlapping_blocks(grant: Grant) -> List<Caution> {

@@ -89,3 +89,22 @@ test "a note gets a caution just if it goes on to name something that clause 7 c
 expect prefixes_in("Rack 4/12, v1.2, 09:30, ::/129, 192.0.2.0/33 and 192.0.2.9/24.")
     .map(prefix_text)
   == ["192.0.2.0/24"]
+
+fn gap_cautions(earlier_ends: Str, is_open_ended: Bool, starts: Str) -> List<Text> {
+  earlier = Form { ..helpers.r1(), ends: earlier_ends, is_open_ended }
+  form = Form { ..helpers.r1(), starts, is_open_ended: true }
+  cautions(Letter(form, earlier: earlier), helpers.today).map(
+    it => it.message.replace("Neither this letter nor the one that it replaces is in force ", "")
+  )
+}
+
+test gap_cautions {
+  "2027-05-31", false, "2027-05-31" => []
+  "2027-05-31", false, "2027-06-01" => []
+  "2027-05-31", false, "2027-06-02" => ["on 1 June 2027."]
+  "2027-12-31", false, "2028-03-01" => ["from 1 January 2028 through 29 February 2028."]
+  "2027-05-31", true, "2027-06-04"  => []
+  "2027-05-31", false, "2020-01-01" => []
+  "2027-05-31", false, ""           => []
+  "9999-12-31", false, "9999-12-31" => []
+}

@@ -1,5 +1,5 @@
 import test_tabs { css, open_tab }
-import ./helpers { open_with }
+import ./helpers { open_r2, open_with }
 
 with test_tabs
 
@@ -62,4 +62,16 @@ test "she's told if the saved letter can't be read" {
   tab.store(:local, "letter", "not a letter")
   tab.reload()
   expect tab.has_text(css(".editor"), "Your saved letter couldn't be read")
+}
+
+test "days between the earlier letter and its replacement get one caution" {
+  tab = open_r2()
+  tab.type("Last day", "2028-05-31")
+  tab.type("First day", "2027-06-01")
+  expect tab.texts(css(".readiness .badge")) == ["Ready to sign"]
+  tab.type("First day", "2027-06-04")
+  expect tab.texts(css(".readiness .badge")) == ["Ready to sign", "1 caution"]
+  expect tab.texts(css(".caution")) == [
+    "Neither this letter nor the one that it replaces is in force from 1 June 2027 through 3 June 2027.",
+  ]
 }
