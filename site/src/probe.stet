@@ -6,6 +6,7 @@ pub var typed = Trial {}
 
 pub live answer = trial.answer(document.letter, @typed)
 pub live verdict: Verdict? = if @answer is :verdict(found) { found } else { none }
+pub live contrast = trial.contrast(document.letter, @typed)
 
 pub fn set_route(text: Str) { @typed.route = text }
 

@@ -104,6 +104,33 @@ pub fn answer(letter: Letter, trial: Trial) -> Answer {
   :verdict(judge(letter, route, origin, day))
 }
 
+pub spec fn permits(letter: Letter, trial: Trial) -> Bool {
+  answer(letter, trial) is :verdict(verdict) and verdict.is_permitted()
+}
+
+// What to add to the answer, if the letter that this one replaces would give the other verdict.
+pub fn contrast(letter: Letter, trial: Trial) -> Text? {
+  spec was_permitted = letter.replaced() is some(earlier) and permits(earlier, trial)
+  claim (result is none) == (letter.earlier is none or was_permitted == permits(letter, trial))
+  claim if result is some(sentence) {
+    sentence
+      == if was_permitted {
+        "The earlier letter permitted this."
+      } else {
+        "The earlier letter excluded this."
+      }
+  }
+
+  earlier = try letter.replaced()
+  :verdict(now) = answer(letter, trial) else return none
+  :verdict(before) = answer(earlier, trial) else return none
+  match (before.is_permitted(), now.is_permitted()) {
+    (true, false) => "The earlier letter permitted this."
+    (false, true) => "The earlier letter excluded this."
+    else => none
+  }
+}
+
 fn judge(letter: Letter, route: Prefix, origin: Asn?, day: Date?) -> Verdict {
   claim result.is_permitted()
     == (letter.grant.allows(route)

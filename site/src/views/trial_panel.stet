@@ -74,6 +74,7 @@ view Decision(verdict: Verdict) {
           </button>
         </strong>
         " {verdict.reason}"
+        if probe.contrast is some(sentence) { " " <b>{sentence}</b> }
       </p>
       <blockquote>"“{wording(document.letter, verdict.clause)}”"</blockquote>
       if document.letter.is_draft() {

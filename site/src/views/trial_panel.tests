@@ -1,4 +1,5 @@
-import test_tabs { css, open_tab, role }
+import test_tabs { BrowserTab, css, open_tab, role }
+import ./helpers { open_r2 }
 
 with test_tabs
 
@@ -88,4 +89,38 @@ test "at each key, a route is only permitted if the day's field is empty or in t
       expect tab.texts(css(".answer"))[0].starts_with(expected)
     }
   }
+}
+
+// The verdict, and then anything that's said of the earlier letter.
+fn tried(tab: BrowserTab, label: Str, text: Str) -> List<Text> {
+  tab.type(label, text)
+  tab.texts(css(".decision :is(strong, b)"))
+}
+
+const route = "Try an announcement"
+const was_permitted = "The earlier letter permitted this."
+const was_excluded = "The earlier letter excluded this."
+
+test "a trial says where the earlier letter would answer the other way" {
+  tab = open_r2()
+  tab.type("Range 1", "198.18.5.0/24")
+  expect tried(tab, route, "198.18.0.0/21") == ["Excluded by clause 6.1", was_permitted]
+  expect tried(tab, route, "198.18.8.0/21") == ["Permitted by clause 7.4", was_excluded]
+  expect tried(tab, route, "198.18.0.0/22") == ["Permitted by clause 7.1"]
+  expect tried(tab, route, "198.18.0.0/20") == ["Excluded by clause 6.1"]
+}
+
+test "the earlier letter goes by its own limits, origin and term" {
+  tab = open_r2()
+  tab.type("Smallest in IPv4", "22")
+  expect tried(tab, route, "198.18.1.0/24") == ["Excluded by clause 8", was_permitted]
+  tab.type(route, "198.18.0.0/22")
+  tab.type("Routes originate from", "carrier")
+  expect tried(tab, "From origin", "AS64500") == ["Excluded by clause 4", was_permitted]
+  expect tried(tab, "From origin", "AS64510") == ["Permitted by clause 7.1", was_excluded]
+  tab.type("From origin", "")
+  tab.type("Last day", "2028-05-31")
+  expect tried(tab, "On day", "2027-02-28") == ["Excluded by clause 3", was_permitted]
+  expect tried(tab, "On day", "2027-05-31") == ["Permitted by clause 7.1"]
+  expect tried(tab, "On day", "2027-06-01") == ["Permitted by clause 7.1", was_excluded]
 }
