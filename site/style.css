@@ -24,10 +24,10 @@
   .paper .cited { background: var(--highlighter) }
 }
 
-/* A dialog would be printed on top of the letter, and the room that's kept below the page for a
-   notice could push the form onto another sheet. */
+/* A dialog or a toast would be printed on top of the letter, and the room that's kept below the
+   page for a notice could push the form onto another sheet. */
 @media print {
-  dialog { display: none !important }
+  dialog, .toasts { display: none !important }
   body { padding: 0 !important }
 }
 

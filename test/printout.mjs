@@ -27,6 +27,12 @@ await withTab(async (tab) => {
     "A blank letter": () => click("Start from"),
     "No reference": () => click("Letters"),
     "Delete this letter?": () => click("Delete"),
+    "so nothing was added": () => tab.run(() => {
+      const [chooser, chosen] = [document.querySelector("[type=file]"), new DataTransfer()];
+      chosen.items.add(new File(["{}"], "empty.json"));
+      chooser.files = chosen.files;
+      chooser.dispatchEvent(new Event("change", { bubbles: true }));
+    }),
     "Excluded by": () => click("Try 198.18.5.0/24"),
     "Permitted by": () => click("Try 198.18.4.0/24"),
     "· Withheld": async () => {

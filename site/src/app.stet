@@ -1,4 +1,5 @@
 import widgets/dialog
+import widgets/toasts
 import widgets/tooltips
 import ./document
 import ./shelf
@@ -28,6 +29,7 @@ view Workspace() {
       <button class="ghost" on.click={Window.scroll_to("desk")}>"See the letter"</button>
     </div>
     <dialog.ConfirmDialog/>
+    <toasts.ToastList/>
     <tooltips.Tooltips/>
   </main>
 }

@@ -37,7 +37,8 @@ pub Form is Json
 // One of her letters, as it's kept. `earlier` is the letter that it replaces, as that stood then.
 pub data SavedLetter { form: Form, earlier: Form? = none }
 
-pub SavedLetter is Json
+// A file always says whether it replaces a letter, so that it can't lose that unnoticed.
+pub SavedLetter is Json { writes_null = true }
 
 // The fields that hold one piece of text.
 pub table Field   | label: Str {

@@ -1,5 +1,10 @@
 .letters { display: flex; flex-wrap: wrap; gap: 0.25rem; align-items: center; width: 100% }
 
+/* The commands that act on the open letter stand apart, where there's room. */
+@media (min-width: 60rem) {
+  .first-on-letter { margin-left: auto }
+}
+
 .summary {
   display: grid;
   flex: 1;

@@ -1,10 +1,14 @@
 // The row of commands that open, add and remove whole letters.
+import browser
 import icons { Icon }
+import uploads
 import widgets/dialog
 import widgets/menus
+import widgets/toasts
 import ../document
 import ../rules/form { Form }
 import ../rules/letter { Letter }
+import ../rules/letter_file { file_name, file_text, read_file }
 import ../rules/samples { Sample }
 import ../rules/wording { date_text }
 import ../shelf
@@ -28,7 +32,17 @@ pub view Letters() {
         <menus.MenuItem on.click={document.start_from(sample)}>{sample.title}</menus.MenuItem>
       }
     </menus.Menu>
-    <button class="ghost small" on.click={document.add(document.saved.for_another_carrier())}>
+    <uploads.FileButton
+      class="ghost small"
+      accept=".json"
+      on.files={for file in value { open_file(file) }}
+    >
+      "Open a file"
+    </uploads.FileButton>
+    <button
+      class="ghost small first-on-letter"
+      on.click={document.add(document.saved.for_another_carrier())}
+    >
       "For another carrier"
     </button>
     <button
@@ -38,10 +52,29 @@ pub view Letters() {
     >
       "Replace this letter"
     </button>
+    <button class="ghost small" on.click={save_file()}>"Save as a file"</button>
     <button class="ghost small" on.click={ask_to_delete(document.id, document.letter.form)}>
       "Delete"
     </button>
   </div>
+}
+
+fn save_file() {
+  Files.download(File([file_text(document.saved)], file_name(document.saved)))
+}
+
+action open_file(file: File) {
+  queue if running
+
+  if await Files.read_text(file) is some(text) and read_file(text) is some(saved) {
+    return document.add(saved)
+  }
+
+  toasts.show(
+    "“{Files.name(file)}” can't be read as a whole letter, so nothing was added.",
+    kind: :error,
+    duration: 15s,
+  )
 }
 
 // It's given the id, since another letter may be open by the time that she answers.

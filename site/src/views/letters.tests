@@ -1,7 +1,8 @@
-import test_tabs { css, open_tab, role }
-import ../rules/helpers as rule_helpers { r1 }
+import test_tabs { BrowserTab, css, open_tab, role, wait }
+import ../rules/helpers as rule_helpers { form_of, r1 }
 import ./helpers {
-  add_sample, delete_letter, listed, open_letter, open_r2, open_saved, printed_prefixes,
+  add_sample, changes, delete_letter, listed, open_letter, open_r2, open_saved, paper,
+  printed_prefixes,
 }
 
 with test_tabs
@@ -133,4 +134,50 @@ test "a replacement's copy for another carrier replaces nothing" {
   tab.click("For another carrier")
   expect tab.texts(css("#clause-9 h3")) == ["9 Signature"] and tab.count(css("#clause-10")) == 0
   expect tab.is_visible("Draft: 2 things to fix") and not tab.is_visible("Show clause 10")
+}
+
+fn saved_file(tab: BrowserTab) -> List<u8> {
+  tab.click("Save as a file")
+  tab.downloads().last()?.body else panic("a file was downloaded")
+}
+
+fn choose_file(tab: BrowserTab, contents: [u8]) {
+  tab.add_file("letter.json", "application/json", contents)
+  tab.type(css("input[type=file]"), "letter.json")
+}
+
+test "a replacement remembers the earlier letter as it stood, in its file too" {
+  tab = open_r2()
+  tab.type("Range 1", "198.18.5.0/24")
+  printed = paper(tab)
+  open_letter(tab, 1)
+  tab.click("Remove range 1")
+  delete_letter(tab)
+  tab.reload()
+  expect listed(tab) == ["Longwater Transit R2 · 1 March 2027"] and paper(tab) == printed
+
+  other = open_tab("/", browser: "other")
+  choose_file(other, saved_file(tab))
+  expect tab.downloads()[0].name == "Letter Longwater Transit R2.json" and paper(other) == printed
+  other.click("Replace this letter")
+  other.type("Reference", "R3")
+  expect other.has_text(css("#clause-9"), "the letter dated 1 March 2027 (reference R2).")
+  expect changes(other) == ["None", "None", "None"]
+}
+
+test "a file adds a letter just as it was typed, and one that isn't whole changes nothing" {
+  tab = open_saved(form_of(["198.18.1.0/20"], []))
+  file = saved_file(tab)
+  choose_file(tab, file)
+  both = listed(tab)
+  expect both == List.filled(2, "Longwater Transit AVF-LOA-017 · 8 January 2027 Draft")
+  expect tab.value("Block 1") == "198.18.1.0/20" and tab.count(css(".toast")) == 0
+  damaged: List<List<u8>> = [file[..file.size / 2], [], "\{}".bytes, [0xff, 0xfe]]
+  for contents in damaged {
+    choose_file(tab, contents)
+    expect tab.has_text(css(".toast"), "“letter.json” can't be read as a whole letter")
+    expect listed(tab) == both
+    wait(1m)
+    expect tab.count(css(".toast")) == 0
+  }
 }
