@@ -10,6 +10,7 @@
   flex: 1;
   min-width: 0;
   max-width: 24rem;
+  padding-block: 0.3rem;
   white-space: normal;
   overflow-wrap: anywhere;
 }
