@@ -27,9 +27,13 @@ pub spec fn is_best_list_of_losses(from: Grant, to: Grant, prefixes: [Prefix]) -
   }
 }
 
+pub spec fn has_lost_address(from: Grant, to: Grant, piece: Prefix) -> Bool {
+  any address: Address { piece.contains(address) and is_lost(from, to, address) }
+}
+
 pub spec fn is_partly_lost(from: Grant, to: Grant, entry: Prefix) -> Bool {
-  (any address: Address { entry.contains(address) and is_lost(from, to, address) })
-    and (any address: Address { entry.contains(address) and not is_lost(from, to, address) })
+  has_lost_address(from, to, entry)
+    and any address: Address { entry.contains(address) and not is_lost(from, to, address) }
 }
 
 pub fn difference(before: Grant, after: Grant) -> Difference {
@@ -52,6 +56,23 @@ pub fn difference(before: Grant, after: Grant) -> Difference {
 
   (was_usable, now_usable) = (usable(before), usable(after))
   withdrawn = remainder(was_usable, now_usable)
+  prove every piece: Prefix {
+    touches(withdrawn, piece) == has_lost_address(before, after, piece)
+  } by {
+    touching_is_losing(before, after, withdrawn, piece)
+  }
+
+  prove every route: Prefix {
+    if before.allows(route) {
+      after.allows(route)
+        == (not has_lost_address(before, after, route)
+          and route.length() <= after.limits.longest(route.family))
+    }
+  } by {
+    allowed_is_usable(before, route)
+    allowed_is_usable(after, route)
+  }
+
   Difference {
     withdrawn,
     added: remainder(now_usable, was_usable),
@@ -65,4 +86,21 @@ fn usable(grant: Grant) -> List<Prefix> {
   claim every address: Address { covers(result, address) == is_usable(grant, address) }
 
   grant.prefixes.filter(entry => entry.length() <= grant.limits.longest(entry.family))
+}
+
+proof fn touching_is_losing(from: Grant, to: Grant, lost: [Prefix], piece: Prefix) {
+  require lists_losses(from, to, lost)
+  claim touches(lost, piece) == has_lost_address(from, to, piece)
+
+  if touches(lost, piece) { prefix.touching_is_sharing_an_address(lost, piece) }
+}
+
+// A route that's short enough lies in an entry that is too, so no entry's size adds a condition.
+proof fn allowed_is_usable(grant: Grant, route: Prefix) {
+  claim grant.allows(route)
+    == (route.length() <= grant.limits.longest(route.family) and every address: Address {
+      if route.contains(address) { is_usable(grant, address) }
+    })
+
+  prove if grant.allows(route) { covers(grant.prefixes, route) }
 }

@@ -102,7 +102,7 @@ pub spec fn has_dates(form: Form) -> Bool {
 pub spec fn may_replace(form: Form, earlier: Form?) -> Bool {
   replaced = earlier else return true
   can_be_seen(form.reference)
-    and not is_same_reference(form.reference, replaced.reference)
+    and unicode.name_key(inked(form.reference)) != unicode.name_key(inked(replaced.reference))
     and read_asn(form.carrier.asn) == read_asn(replaced.carrier.asn)
 }
 
@@ -265,7 +265,7 @@ fn replacement_complaint(form: Form, earlier: Form, field: Field) -> Text? {
   }
 }
 
-pub fn is_same_reference(a: Str, b: Str) -> Bool {
+fn is_same_reference(a: Str, b: Str) -> Bool {
   unicode.name_key(inked(a)) == unicode.name_key(inked(b))
 }
 
