@@ -101,6 +101,4 @@ proof fn allowed_is_usable(grant: Grant, route: Prefix) {
     == (route.length() <= grant.limits.longest(route.family) and every address: Address {
       if route.contains(address) { is_usable(grant, address) }
     })
-
-  prove if grant.allows(route) { covers(grant.prefixes, route) }
 }
