@@ -40,8 +40,12 @@ pub fn letter(id: Str) -> SavedLetter {
 
 // Returns the new letter's id.
 pub fn add(saved: SavedLetter) -> Text {
-  // The sample would otherwise leave the list.
-  if @has_first and @first.found is none { @first.set(@first.value) }
+  // The sample would otherwise leave the list. Unlike `set`, this keeps what another tab just
+  // saved.
+  if @has_first and @first.found is none and not @first.is_unreadable {
+    @first.change(_ => {})
+  }
+
   last = uuid.parse(@ids[@ids.size - 1])
   id = "{uuid.v7_after(last, Clock.now(), Random.bytes(16))}"
   @added.set(id, saved)

@@ -1,4 +1,5 @@
 // Whatever two tabs do to her letters, each ends up as a plain list says.
+import json
 import random
 import test_tabs { open_tab }
 import ./rules/helpers as rule_helpers { r1 }
@@ -71,4 +72,12 @@ test "nothing done to one letter, in either tab, changes or loses another" {
   for at, kept in model {
     expect rows[at].starts_with(if kept.carrier == "" { "No carrier " } else { "{kept.carrier} " })
   }
+}
+
+test "adding a letter doesn't overwrite the first, even if this tab hasn't heard of it or read it" {
+  tab = open_tab("/")
+  (text, is_heard) = each((json.encode(r1()), false), ("not a letter", true))
+  tab.store(:local, "letter", text, is_heard: is_heard)
+  tab.click("For another carrier")
+  expect tab.stored(:local, "letter") == text and listed(tab).size == 2
 }
