@@ -93,7 +93,9 @@ address and meets clause 8.
   invisible characters count as spaces.
 - **A file is refused if it has a field missing, repeated or unknown,** since a lost list of ranges
   would grant them all. So is one whose earlier letter is a draft, which the page never writes.
-- If the open letter is deleted, here or in another tab, the first in the list is opened.
+- If the open letter is deleted, here or in another tab, the first in the list is opened. A saved
+  letter that can't be read is left as it is, and the editor says so. If that's the very first, a
+  sample stands in for it.
 - Hatching is drawn at least four pixels wide, so it may hide a thinner neighbor. Up to four finely
   divided places in each block are drawn again, enlarged. Thin permission is chosen before thin
   hatching.
@@ -103,9 +105,9 @@ address and meets clause 8.
   7.5, 7.6."
 - **In clause 7, each item number and each prefix stands whole on one line,** on paper and in a window
   of about 1,200 pixels or more. The other columns give way, so one very long prefix makes the rows
-  taller. In a narrower window, a prefix that can't fit breaks after a colon. The letter's other
-  addresses and sizes break only after a space, a colon or a comma, unless they're in a note or in a
-  line that can't be read.
+  taller. In a narrower window, a prefix that can't fit breaks after a colon. Clause 9's prefixes
+  are kept whole in the same way. The letter's other addresses and sizes break only after a space, a
+  colon or a comma, unless they're in a note or in a line that can't be read.
 
 ## The rules, and what's proved
 
@@ -115,15 +117,25 @@ They rely on Stet's libraries for how an address or a date is spelled, and for w
 | Rule | What's proved | Where the proof stops | Files |
 |-|-|-|-|
 | Nothing is silently corrected | A block or a withheld range is accepted just if it's well written, and is read as it was typed. A `first - last` range has just the addresses whose numbers are from one end to the other. The letter uses just the lines that were accepted. | It starts from a line's text. Typing, pasting and saving come before that. | notation, bit_order, letter |
-| A mistake keeps it a draft | A letter is finished just if it has a block, every line with something on it was accepted, every range has an address in one of the blocks, no note was found to begin with an address, each name has a character that isn't a space, a control or one that Unicode calls ignorable, and its AS numbers and dates are in order. An AS number that's written like `AS64500` or `64500` is read as itself. A draft has no router filter. | Finding that a note begins with an address, reading or refusing any other AS number, and drawing the stamp. | letter, asn, formats |
+| A mistake keeps it a draft | A letter is finished just if it has a block, every line with something on it was accepted, every range has an address in one of the blocks, no note was found to begin with an address, each name has a character that isn't a space, a control or one that Unicode calls ignorable, and its AS numbers and dates are in order. A replacement also needs a reference that can be seen and doesn't match the earlier one, and the same carrier's AS number. An AS number that's written like `AS64500` or `64500` is read as itself. A draft has no router filter. | Finding that a note begins with an address, matching references that aren't typed exactly alike, reading or refusing any other AS number, and drawing the stamp. | letter, asn, formats |
 | The prefixes are exact | An address is in the list just if it's held and not withheld. No two entries overlap, and no other list of the same addresses is shorter. | The order of the entries. | grant, remainder, fewest, range |
 | The printed lists agree | Clauses 5, 6 and 7 have one numbered item for each block, range and entry, whose text spells it. An entry is flagged as too small just if it can't be announced. | The notes, the totals, and clause 7's last three columns. | wording, notation |
-| Trial answers agree | A trial gets a verdict just if it can be read. The route that was typed is permitted just if all its addresses are held and not withheld, it's within its family's limit, any origin that's given is the letter's, and any day is in its term. None with a withheld address is ever permitted. The clause and the item that are cited do permit or exclude it. | Getting the text from the fields, reading an oddly written AS number, the sentence that gives the reason, and the clause's own words. If several clauses exclude a route, it doesn't say which is cited. | trial, grant |
+| Clause 9's lists are exact | Withdrawn has just the addresses that were usable and no longer are, and Added the reverse, each with no overlaps and in the fewest prefixes. No longer whole has just the earlier entries that are partly withdrawn. Each prefix is spelled under its own list's title. Origin and day aside, a route that the earlier letter permitted is still permitted just if it has no withdrawn address and meets the new limit. | It starts from the two letters' blocks, ranges and limits. Remembering the earlier letter, passing the two in the right order, the order within each list, and the clause's sentences. | difference, wording |
+| Trial answers agree | A trial gets a verdict just if it can be read. The route that was typed is permitted just if all its addresses are held and not withheld, it's within its family's limit, any origin that's given is the letter's, and any day is in its term. None with a withheld address is ever permitted. The clause and the item that are cited do permit or exclude it. The earlier letter is mentioned just if its verdict on the same trial differs, and the sentence gives that verdict. | Getting the text from the fields, reading an oddly written AS number, the sentence that gives the reason, and the clause's own words. If several clauses exclude a route, it doesn't say which is cited. | trial, grant |
 | Rulers agree | Every address of a block is in one of its ruler's stretches. It's marked for hatching just if no permitted route has it, and as withheld just if it is. The entry or range that a stretch names has all of it. An entry that's found too thin to draw may be announced, and has addresses in that block. | Placing, labeling and drawing the stretches, choosing which to enlarge, and finding all that are too thin to draw. | ruler |
 | Filters agree | The Cisco and Junos filters pass just the routes that a trial permits when it's given no origin or day. | It's about a filter's rules, before they're named and written as text. How a router applies them is our own account, at the top of each file. | cisco, junos, formats |
 
+It's also proved that a file is never opened if its earlier letter is a draft, and that the page only
+asks for a letter to be deleted after a yes. That last rests on Stet's experimental model of a page.
+
 **The rest is only tested.**
 
+- That nothing done to one letter changes or loses another. shelf.tests has two tabs edit, undo, add,
+  open, delete and reload in turn, and compares them with a plain list. Each letter is saved under its
+  own key. If two tabs change the *same* letter at the same moment, the later one wins.
+- Files. letter_file.tests reads generated letters back, and tries files that are cut short or damaged.
+- The order of clause 9's lists. difference.tests compares them with the model, on generated pairs of
+  letters and on extreme ones.
 - The order of the entries, their other columns, the totals, a trial's reason, the place of each
   stretch, what's enlarged, and that every run of permission is shown or named. full_size.tests
   compares these with a plain model, on generated letters of any size in both families, and on some
@@ -151,10 +163,12 @@ checked as it's loaded.
 
 ## Stet's parts
 
-It uses the starter's look, data_table, code_view, undo, dialog, menus, tabs, tooltips and icons.
-These might have fitted, and were left:
+It uses the starter's look, data_table, code_view, undo, dialog, menus, tabs, toasts, tooltips,
+uploads and icons. These might have fitted, and were left:
 
 - **panes**, since a pane is cut off in a printout, and the letter is there to be printed.
 - **zoomable**, since enlarged rulers have to be on the paper too.
 - **CodeField**, for the lists of blocks, since each line needs its own message and buttons.
-- **toasts**, since Undo is always in the toolbar, and a problem has to stay until it's fixed.
+- **data_table**, for the list of letters, since that's one choice to make, which a menu does in one
+  click.
+- **toasts**, for anything but a refused file, since a problem has to stay until it's fixed.
