@@ -27,10 +27,13 @@ server, and keeps your letters in the browser's storage.
   that letter. Adding or deleting a letter isn't a step.
 - **Save as a file** downloads the open letter, and **Open a file** adds one, exactly as it was typed
   and judged afresh. A file that can't be read whole is refused, and changes nothing.
-- A block is a prefix, such as `198.18.0.0/20`. A withheld range is a prefix, or any
-  `first - last`. You can paste a list of either, one to a row, with a note after a `#` or a tab.
-  The rows fill an empty line, or go below one that's in use. One row with a note is taken in the
-  same way, and one row with no note is pasted at the cursor.
+- A block is a prefix, such as `198.18.0.0/20`, or that prefix's first and last address, such as
+  `198.18.0.0 - 198.18.15.255`. The line stays as you typed it, and the letter prints the prefix. A
+  withheld range is a prefix, or any `first - last`. In both, the dash is a hyphen or an en dash, with
+  or without spaces.
+- You can paste a list of blocks or of ranges, in either form, one to a row, with a note after a `#`
+  or a tab. The rows fill an empty line, or go below one that's in use. One row with a note is taken
+  in the same way, and one row with no note is pasted at the cursor.
 - **Try an announcement** by typing a prefix or clicking a ruler. The clause that decides it is
   quoted and highlighted. Its origin and its day are checked too, if you fill them in.
 - **Print** the letter, or use **Copy as…** for plain text, or a Cisco IOS or Junos prefix filter.
@@ -72,6 +75,11 @@ address and meets clause 8.
   sheet, and has no router filter.
 - **A draft's trial still gives a verdict,** since it has to agree with the paper beside it. It warns
   that the answer may change.
+- **A block's `first - last` has to be exactly one prefix.** Any other, such as
+  `198.18.0.0 - 198.18.11.255`, is a misaligned block: it counts for nothing and makes a draft. It's
+  never rounded or split, and no prefix is offered in its place, since that would be other addresses
+  than she typed. The editor says how many prefixes it takes, and names up to four, so that she can
+  give each its own line.
 - **An address with no length is refused,** and not taken for a single host. Spaces around a prefix
   are ignored, and the letter prints IPv6 in its standard spelling.
 - **A range that shares no address with your blocks makes a draft,** though clause 6 still prints
