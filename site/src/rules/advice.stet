@@ -1,6 +1,7 @@
 // What to tell someone who has a block, a range or a note to fix.
 import ./notation { Mistake, address_text, prefix_text, span_text }
 import ./prefix { Address, Prefix }
+import ./range { Range }
 
 pub const outside_advice =
   "This range is outside your blocks, so it withholds nothing. Correct it or remove it."
@@ -18,7 +19,18 @@ pub fn explain(mistake: Mistake) -> Text {
     :misaligned(start, around) => "A /{around.length()} can't start at {address_text(start)}."
     :backward(_, _) => "This range ends before it starts."
     :mixed_families => "One end is IPv4, and the other is IPv6."
+    :not_one_prefix(range) => splitting_advice(range)
   }
+}
+
+// A range in IPv6 can take over two hundred prefixes.
+const most_named = 4
+
+fn splitting_advice(range: Range) -> Text {
+  pieces = range.pieces()
+  named = if pieces.size <= most_named { ": {pieces.map(prefix_text).join(", ")}" } else { "" }
+  "A block has to be one prefix, and this takes {pieces.size}{named}. "
+    + "Check both ends, or give each prefix its own line."
 }
 
 // What she may have meant. These are only offered, and it's for her to choose one.

@@ -6,7 +6,7 @@ import ./asn { Asn, asn_advice, read_asn }
 import ./form { Field, Form, Line, Section }
 import ./grant { Grant }
 import ./notation {
-  Mistake, read_prefix, read_range, spells_prefix, spells_range, starts_with_address,
+  Mistake, read_block, read_range, spells_block, spells_range, starts_with_address,
 }
 import ./prefix { Address, Prefix, covers }
 import ./range { Range }
@@ -157,11 +157,9 @@ pub fn Letter.origin(self) -> Asn? {
 }
 
 pub fn block_on(line: Line) -> Prefix? {
-  claim every block: Prefix {
-    (result == block) == spells_prefix(unicode.trim(line.text), block)
-  }
+  claim every block: Prefix { (result == block) == spells_block(line.text, block) }
 
-  read_prefix(line.text) catch _ { return none }
+  read_block(line.text) catch _ { return none }
 }
 
 pub fn range_on(line: Line) -> Range? {
@@ -172,7 +170,7 @@ pub fn range_on(line: Line) -> Range? {
 
 pub fn mistake_on(line: Line, section: Section) -> Mistake? {
   match section {
-    :held => _ = read_prefix(line.text) catch mistake { return mistake }
+    :held => _ = read_block(line.text) catch mistake { return mistake }
     :withheld => _ = read_range(line.text) catch mistake { return mistake }
   }
 

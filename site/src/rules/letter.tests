@@ -1,6 +1,7 @@
 import addr { Addr }
 import ./helpers { form_of, today }
 import ./model { Sketch }
+import ./notation { read_prefix }
 import ./samples { Sample }
 
 fn spots(form: Form) -> List<Spot> { Letter(form).problems.map(problem => problem.spot) }
@@ -30,6 +31,21 @@ test "a line that can't be read is left out, and fixes are only offered" {
       fixes: ["198.18.5.0 – 198.18.6.255"],
     },
   ]
+}
+
+test "a block whose ends aren't one prefix's is left out, and nothing is offered in its place" {
+  (text, takes) = each(
+    ("198.18.0.0 - 198.18.11.255", "2: 198.18.0.0/21, 198.18.8.0/22"),
+    ("192.0.2.1 - 192.0.2.15", "4: 192.0.2.1/32, 192.0.2.2/31, 192.0.2.4/30, 192.0.2.8/29"),
+    ("192.0.2.1 - 192.0.2.16", "5"),
+    ("::1 - ffff{":ffff".repeat(6)}:fffe", "254"),
+  )
+
+  letter = Letter(form_of(["203.0.113.0/24", text], []))
+  message = "A block has to be one prefix, and this takes {takes}. "
+    + "Check both ends, or give each prefix its own line."
+  expect letter.problems == [Problem { spot: :line(:held, 1), message }]
+  expect letter.grant.held == [read_prefix("203.0.113.0/24")]
 }
 
 test "an empty line is ignored, unless it has a note" {

@@ -15,6 +15,7 @@ pub type Mistake =
   | misaligned(start: Address, around: Prefix)
   | backward(first: Address, last: Address)
   | mixed_families
+  | not_one_prefix(Range)
 
 // Whether the text is this prefix's first address, a slash and its length, as Stet's address
 // library defines those.
@@ -42,6 +43,12 @@ pub spec fn spells_range(text: Str, range: Range) -> Bool {
         and range.last == whole.last()
     }
   }
+}
+
+// Whether what was typed is the block as a prefix, or else its first and last address.
+pub spec fn spells_block(text: Str, block: Prefix) -> Bool {
+  spells_prefix(unicode.trim(text), block)
+    or spells_range(text, Range { first: block.first(), last: block.last() })
 }
 
 pub spec fn is_same_family(a: Addr, b: Addr) -> Bool { (a is :v4(_)) == (b is :v4(_)) }
@@ -98,6 +105,33 @@ pub fn read_range(text: Str) -> Range fails Mistake {
   if first.family != last.family { fail :mixed_families }
   if last.bits < first.bits { fail :backward(first, last) }
   Range { first, last }
+}
+
+// Reads a prefix, or a prefix's first and last address with a dash between them.
+pub fn read_block(text: Str) -> Prefix fails Mistake {
+  // Text is accepted just if it spells a block, and is read as that block.
+  claim if succeeds { spells_block(text, result) }
+  claim every block: Prefix {
+    if spells_block(text, block) { succeeds and result == block }
+  }
+
+  // The harm to rule out is a block that's rounded, so that she signs for addresses that she didn't
+  // type, or loses some that she did.
+  claim every host: Addr {
+    if succeeds
+        and text.replace("–", "-").cut('-') is (front, some(back))
+        and addr.parse_spec(unicode.trim(front)) is some(low)
+        and addr.parse_spec(unicode.trim(back)) is some(high) {
+      result.contains(from_addr(host))
+        == (is_same_family(host, low) and number_of(low) <= number_of(host) <= number_of(high))
+    }
+  }
+
+  // A dash after a slash is a slip in a prefix's length, and is explained as one.
+  (front, back) = text.replace("–", "-").cut('-')
+  if back is none or front.has('/') { return read_prefix(text) }
+  range = read_range(text)
+  range.as_prefix() else fail :not_one_prefix(range)
 }
 
 proof fn a_dash_is_not_blank(text: Str) {
@@ -160,9 +194,8 @@ pub fn range_text(range: Range) -> Text {
     spells_prefix(result, whole) and range.first == whole.first() and range.last == whole.last()
   }
 
-  around = range.first.shared_with(range.last)
-  is_prefix = around.first() == range.first and around.last() == range.last
-  if is_prefix { prefix_text(around) } else { span_text(range.first, range.last) }
+  whole = range.as_prefix() else return span_text(range.first, range.last)
+  prefix_text(whole)
 }
 
 // Bit 0 is the highest.

@@ -1,3 +1,5 @@
+import ./model { Gap, net_around, width_of }
+
 expect read_prefix(" 128.0.0.0/2 ") == Prefix { family: :ipv4, bits: [true, false] }
 expect prefix_text(read_prefix("0.0.0.0/0")) == "0.0.0.0/0"
 expect prefix_text(read_prefix("2001:0DB8:0::/32")) == "2001:db8::/32"
@@ -67,6 +69,7 @@ test "no part of a range is dropped or filled in" {
     "2001:db8::1-ff",
   )
   expect read_range(text) fails :bad_address(_)
+  expect read_block(text) fails _
 }
 
 expect read_range("192.0.2.20 - 192.0.2.10") fails :backward(_, _)
@@ -77,3 +80,50 @@ expect read_range("192.0.2.64/25") fails :misaligned(_, _)
 // Text that's copied from an email often has no-break spaces around it.
 expect range_text(read_range("192.0.2.0/24\u{a0}")) == "192.0.2.0/24"
 expect range_text(read_range("192.0.2.0\u{a0}-\u{a0}192.0.2.255")) == "192.0.2.0/24"
+
+test "a block is the same whichever way it's typed" (address: Addr, length: u8, dash: Dash) {
+  net = net_around(address, length % (width_of(address) + 1))
+  block = read_prefix("{net}")
+  expect read_block("{net}") == block
+  expect read_block("{net.first}{dash.text}{net.last()}") == block
+}
+
+test "a block's ends are never rounded" (address: Addr, length: u8, dash: Dash) {
+  net = net_around(address, length % (width_of(address) + 1))
+  for first in around(net.first) {
+    for last in around(net.last()) {
+      text = "{first}{dash.text}{last}"
+      if last.is_before(first) {
+        expect read_block(text) fails :backward(_, _)
+      } else if (Gap { first, last }).nets() is [whole] {
+        expect prefix_text(read_block(text)) == "{whole}"
+      } else {
+        expect read_block(text) fails :not_one_prefix(_)
+      }
+    }
+  }
+}
+
+fn around(address: Addr) -> List<Addr> {
+  [address.previous(), some(address), address.next()].filter_map(it => it)
+}
+
+expect prefix_text(read_block("0.0.0.0 - 255.255.255.255")) == "0.0.0.0/0"
+expect prefix_text(read_block("::-FFFF{":ffff".repeat(7)}")) == "::/0"
+expect prefix_text(read_block(" 192.0.2.7 - 192.0.2.7 ")) == "192.0.2.7/32"
+
+// This has as many addresses as a /23, but doesn't start where one can.
+expect read_block("198.18.1.0 - 198.18.2.255") fails :not_one_prefix(_)
+expect read_block("0.0.0.0 - ::ffff:ffff") fails :mixed_families
+
+test "a mistake in a prefix is the same in a block, even if it has a dash" {
+  text = each("", "192.0.2.0", "192.0.2.1/24", "192.0.2.0/-1", "192.0.2.0/24 – North", "10/8 - x")
+  _ = read_prefix(text) catch expected {
+    _ = read_block(text) catch found {
+      expect found == expected
+      return
+    }
+  }
+
+  panic("both refuse it")
+}

@@ -34,13 +34,22 @@ pub fn Range.overlaps(self, prefix: Prefix) -> Bool {
   has_start
 }
 
+// The prefix that has the same two ends, if there is one.
+pub fn Range.as_prefix(self) -> Prefix? {
+  claim every whole: Prefix {
+    (result == whole) == (whole.first() == @first and whole.last() == @last)
+  }
+
+  around = @first.shared_with(@last)
+  if around.first() == @first and around.last() == @last { around } else { none }
+}
+
 // The prefixes that the range is made of.
 pub fn Range.pieces(self) -> List<Prefix> {
   claim every address: Address { covers(result, address) == @has(address) }
 
   // Most ranges are one prefix, and need no search.
-  around = @first.shared_with(@last)
-  if around.first() == @first and around.last() == @last { return [around] }
+  if @as_prefix() is some(whole) { return [whole] }
   remainder([everything(@first.family)], beyond(@first, false) + beyond(@last, true))
 }
 

@@ -6,7 +6,7 @@ import ../rules/form { Line, Section }
 import ./complaint { Complaint }
 
 table hint(section: Section) -> Str {
-  :held     => "IPv4 or IPv6. You can paste a whole list."
+  :held     => "A prefix, or its first address – last address, in IPv4 or IPv6. You can paste a whole list."
   :withheld => "A prefix, or first address – last address."
 }
 
