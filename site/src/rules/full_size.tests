@@ -2,6 +2,7 @@
 // with the model.
 import addr { Net }
 import big { Nat }
+import ./formats { Format, written }
 import ./grant { Limits }
 import ./letter { Letter }
 import ./model { Gap, Model, Scatter, Sketch, extremes, is_legible, net_around, width_of }
@@ -14,6 +15,10 @@ import ./wording { entries, held_items, totals, withheld_items }
 test "the lists and the totals are the model's" (sketch: Sketch) { expect_lists(sketch.model()) }
 
 test "a trial cites what the model does" (sketch: Sketch) { expect_trials(sketch.model()) }
+
+test "a letter is the same if its blocks are typed by their ends" (sketch: Sketch) {
+  expect_same_either_way(sketch.model())
+}
 
 test "every ruler is hatched where the model permits nothing" (sketch: Sketch) {
   expect_rulers(sketch.model())
@@ -42,6 +47,15 @@ test "the extreme letters agree with the model" {
     expect_lists(model)
     expect_trials(model)
     expect_rulers(model)
+    expect_same_either_way(model)
+  }
+}
+
+fn expect_same_either_way(model: Model) {
+  (by_prefix, by_ends) = (Letter(model.form()), Letter(model.registry_form()))
+  expect by_ends.grant == by_prefix.grant and by_ends.problems == by_prefix.problems
+  for format in Format.all {
+    expect written(by_ends, format) == written(by_prefix, format)
   }
 }
 

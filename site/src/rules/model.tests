@@ -54,6 +54,11 @@ pub fn Model.form(self) -> Form {
   }
 }
 
+// The same letter, with each block typed as its first and last address.
+pub fn Model.registry_form(self) -> Form {
+  Form { ..@form(), held: @held.map(net => Line { text: "{net.first} - {net.last()}" }) }
+}
+
 pub fn Model.limit(self, address: Addr) -> Int {
   if address is :v4(_) { @limits.ipv4 } else { @limits.ipv6 }
 }

@@ -1,4 +1,5 @@
 import test_tabs { BrowserTab, css, open_tab, role, wait }
+import ../rules/form { Form }
 import ../rules/helpers as rule_helpers { form_of, r1 }
 import ./helpers {
   add_sample, changes, delete_letter, listed, open_letter, open_r2, open_saved, paper,
@@ -163,6 +164,26 @@ test "a replacement remembers the earlier letter as it stood, in its file too" {
   other.type("Reference", "R3")
   expect other.has_text(css("#clause-9"), "the letter dated 1 March 2027 (reference R2).")
   expect changes(other) == ["None", "None", "None"]
+}
+
+test "a replacement goes by a block's addresses, and its file keeps how they were typed" {
+  tab = open_saved(Form { ..r1(), withheld: [] })
+  tab.click("Replace this letter")
+  tab.type("Reference", "R2")
+  tab.type("Block 1", "198.18.0.0 - 198.18.15.255")
+  expect changes(tab) == ["None", "None", "None"]
+  tab.type("Block 1", "198.18.0.0 - 198.18.7.255")
+  must_stop = "The Carrier must stop announcing each aggregate listed here."
+  expect changes(tab) == ["198.18.8.0/21", "None", "{must_stop} 198.18.0.0/20"]
+
+  other = open_tab("/", browser: "other")
+  choose_file(other, saved_file(tab))
+  expect paper(other) == paper(tab) and other.value("Block 1") == "198.18.0.0 - 198.18.7.255"
+
+  // The earlier letter in a file may be typed that way too.
+  other.click("Replace this letter")
+  choose_file(tab, saved_file(other))
+  expect listed(tab).size == 3 and changes(tab) == ["None", "None", "None"]
 }
 
 test "a file adds a letter just as it was typed, and one that isn't whole changes nothing" {
