@@ -3,9 +3,10 @@
 import addr { Addr }
 import unicode
 import ./prefix { Address, Family, Prefix }
-import ./range { Range, is_before, parts_at }
+import ./range { Range, ends_bound_a_prefix, is_before, parts_at }
 
 part bit_order
+part punctuation
 
 pub type Mistake =
   | blank
@@ -127,11 +128,17 @@ pub fn read_block(text: Str) -> Prefix fails Mistake {
     }
   }
 
-  // A dash after a slash is a slip in a prefix's length, and is explained as one.
-  (front, back) = text.replace("–", "-").cut('-')
-  if back is none or front.has('/') { return read_prefix(text) }
-  range = read_range(text)
-  range.as_prefix() else fail :not_one_prefix(range)
+  proof ends_have_no_slash(text)
+  block = read_prefix(text) catch mistake {
+    // A dash after a slash is a slip in a prefix's length, and is explained as one.
+    (front, back) = text.replace("–", "-").cut('-')
+    if back is none or front.has('/') { fail mistake }
+    range = read_range(text)
+    range.as_prefix() else fail :not_one_prefix(range)
+  }
+
+  proof ends_bound_a_prefix(block)
+  block
 }
 
 proof fn a_dash_is_not_blank(text: Str) {

@@ -44,6 +44,19 @@ pub fn Range.as_prefix(self) -> Prefix? {
   if around.first() == @first and around.last() == @last { around } else { none }
 }
 
+// A prefix has just the addresses between its ends, and no other prefix has the same ends.
+pub proof fn ends_bound_a_prefix(whole: Prefix) {
+  claim every address: Address {
+    whole.contains(address) == Range { first: whole.first(), last: whole.last() }.has(address)
+  }
+
+  claim every other: Prefix {
+    if other.first() == whole.first() and other.last() == whole.last() { other == whole }
+  }
+
+  prove Range { first: whole.first(), last: whole.last() }.as_prefix() == whole
+}
+
 // The prefixes that the range is made of.
 pub fn Range.pieces(self) -> List<Prefix> {
   claim every address: Address { covers(result, address) == @has(address) }
