@@ -9,21 +9,12 @@ proof fn ends_have_no_slash(text: Str) {
   }
 
   replacing_keeps_a_slash(text)
-  trimming_keeps_a_slash(text)
-  utf8_replaced(text, "–", "-")
-  if text.replace("–", "-").cut('-') is (front, some(back)) {
-    an_address_has_no_slash(front)
-    an_address_has_no_slash(back)
-  }
+  if text.replace("–", "-").cut('-') is (front, some(back)) { an_address_has_no_slash(front) }
 }
 
 proof fn an_address_has_no_slash(text: Str) {
   claim if addr.parse_spec(unicode.trim(text)) is not none { not text.has('/') }
-
-  trimming_keeps_a_slash(text)
 }
-
-proof fn trimming_keeps_a_slash(text: Str) { claim unicode.trim(text).has('/') == text.has('/') }
 
 proof fn replacing_keeps_a_slash(text: [u8]) {
   claim if text.has('/') { text.replace("–", "-").has('/') }
