@@ -124,7 +124,7 @@ They rely on Stet's libraries for how an address or a date is spelled, and for w
 
 | Rule | What's proved | Where the proof stops | Files |
 |-|-|-|-|
-| Nothing is silently corrected | A block or a withheld range is accepted just if it's well written, and is read as it was typed. A `first - last` range has just the addresses whose numbers are from one end to the other. The letter uses just the lines that were accepted. | It starts from a line's text. Typing, pasting and saving come before that. | notation, bit_order, letter |
+| Nothing is silently corrected | A block or a withheld range is accepted just if it's well written, and is read as it was typed. A `first - last` block or range has just the addresses whose numbers are from one end to the other, and a block is read as the same prefix in either form. The letter uses just the lines that were accepted. | It starts from a line's text. Typing, pasting and saving come before that. | notation, bit_order, punctuation, range, letter |
 | A mistake keeps it a draft | A letter is finished just if it has a block, every line with something on it was accepted, every range has an address in one of the blocks, no note was found to begin with an address, each name has a character that isn't a space, a control or one that Unicode calls ignorable, and its AS numbers and dates are in order. A replacement also needs a reference that can be seen and doesn't match the earlier one, and the same carrier's AS number. An AS number that's written like `AS64500` or `64500` is read as itself. A draft has no router filter. | Finding that a note begins with an address, matching references that aren't typed exactly alike, reading or refusing any other AS number, and drawing the stamp. | letter, asn, formats |
 | The prefixes are exact | An address is in the list just if it's held and not withheld. No two entries overlap, and no other list of the same addresses is shorter. | The order of the entries. | grant, remainder, fewest, range |
 | The printed lists agree | Clauses 5, 6 and 7 have one numbered item for each block, range and entry, whose text spells it. An entry is flagged as too small just if it can't be announced. | The notes, the totals, and clause 7's last three columns. | wording, notation |
@@ -141,6 +141,8 @@ asks for a letter to be deleted after a yes. That last rests on Stet's experimen
 - That nothing done to one letter changes or loses another. shelf.tests has two tabs edit, undo, add,
   open, delete and reload in turn, and compares them with a plain list. Each letter is saved under its
   own key. If two tabs change the *same* letter at the same moment, the later one wins.
+- That the rest of a letter doesn't depend on which way a block is typed. full_size.tests compares the
+  plain text and the filters of generated letters, and lines.tests compares one letter's paper.
 - Files. letter_file.tests reads generated letters back, and tries files that are cut short or damaged.
 - The order of clause 9's lists. difference.tests compares them with the model, on generated pairs of
   letters and on extreme ones.
