@@ -122,19 +122,34 @@ address and meets clause 8.
 The rules are in site/src/rules, which has no vars or views. The proofs cover all of IPv4 and IPv6.
 They rely on Stet's libraries for how an address or a date is spelled, and for what a space is.
 
-| Rule | What's proved | Where the proof stops | Files |
-|-|-|-|-|
-| Nothing is silently corrected | A block or a withheld range is accepted just if it's well written, and is read as it was typed. A `first - last` block or range has just the addresses whose numbers are from one end to the other, and a block is read as the same prefix in either form. The letter uses just the lines that were accepted. | It starts from a line's text. Typing, pasting and saving come before that. | notation, bit_order, punctuation, range, letter |
-| A mistake keeps it a draft | A letter is finished just if it has a block, every line with something on it was accepted, every range has an address in one of the blocks, no note was found to begin with an address, each name has a character that isn't a space, a control or one that Unicode calls ignorable, and its AS numbers and dates are in order. A replacement also needs a reference that can be seen and doesn't match the earlier one, and the same carrier's AS number. An AS number that's written like `AS64500` or `64500` is read as itself. A draft has no router filter. | Finding that a note begins with an address, matching references that aren't typed exactly alike, reading or refusing any other AS number, and drawing the stamp. | letter, asn, formats |
-| The prefixes are exact | An address is in the list just if it's held and not withheld. No two entries overlap, and no other list of the same addresses is shorter. | The order of the entries. | grant, remainder, fewest, range |
-| The printed lists agree | Clauses 5, 6 and 7 have one numbered item for each block, range and entry, whose text spells it. An entry is flagged as too small just if it can't be announced. | The notes, the totals, and clause 7's last three columns. | wording, notation |
-| Clause 9's lists are exact | Withdrawn has just the addresses that were usable and no longer are, and Added the reverse, each with no overlaps and in the fewest prefixes. No longer whole has just the earlier entries that are partly withdrawn. Each prefix is spelled under its own list's title. Origin and day aside, a route that the earlier letter permitted is still permitted just if it has no withdrawn address and meets the new limit. | It starts from the two letters' blocks, ranges and limits. Remembering the earlier letter, passing the two in the right order, the order within each list, and the clause's sentences. | difference, wording |
-| Trial answers agree | A trial gets a verdict just if it can be read. The route that was typed is permitted just if all its addresses are held and not withheld, it's within its family's limit, any origin that's given is the letter's, and any day is in its term. None with a withheld address is ever permitted. The clause and the item that are cited do permit or exclude it. The earlier letter is mentioned just if its verdict on the same trial differs, and the sentence gives that verdict. | Getting the text from the fields, reading an oddly written AS number, the sentence that gives the reason, and the clause's own words. If several clauses exclude a route, it doesn't say which is cited. | trial, grant |
-| Rulers agree | Every address of a block is in one of its ruler's stretches. It's marked for hatching just if no permitted route has it, and as withheld just if it is. The entry or range that a stretch names has all of it. An entry that's found too thin to draw may be announced, and has addresses in that block. | Placing, labeling and drawing the stretches, choosing which to enlarge, and finding all that are too thin to draw. | ruler |
-| Filters agree | The Cisco and Junos filters pass just the routes that a trial permits when it's given no origin or day. | It's about a filter's rules, before they're named and written as text. How a router applies them is our own account, at the top of each file. | cisco, junos, formats |
+All the rules share three limits:
 
-It's also proved that a file is never opened if its earlier letter is a draft, and that the page only
-asks for a letter to be deleted after a yes. That last rests on Stet's experimental model of a page.
+- **The proofs are about what's worked out, and not about the page.** Typing, pasting, saving, drawing
+  the paper and writing the plain text are only tested. So are the letter's sentences, including the
+  dates, origin and smallest pieces that they give.
+- **"Held" and "withheld" mean the lines that could be read.** A mistyped range withholds nothing, so
+  a draft may list and permit its addresses. An address in a note withholds nothing either, even in a
+  finished letter.
+- **AS numbers are only partly covered.** One that's written like `AS64500` or `64500` is proved to be
+  read as itself. Reading or refusing anything else is only tested.
+
+| Rule | What's proved | What's only tested | Files |
+|-|-|-|-|
+| Nothing is silently corrected | A block or a range is accepted just if it's well written, and is read as it was typed. `first - last` has just the addresses from one end to the other. A block is the same prefix in either form. The letter uses every line that's accepted, and no other. | The messages, and the fixes that are offered. | notation, bit_order, punctuation, range, letter |
+| A mistake keeps it a draft | A letter is finished just if it has a block, every line that isn't empty is accepted, every range has an address in a block, no note is found to begin with an address, the three names aren't blank or invisible, the AS numbers and dates that it needs can be read, and its term doesn't run backward. A replacement also needs a visible reference that isn't the earlier one, and the same carrier's AS number. A draft has no router filter. | Finding that a note begins with an address. Seeing that two references are the same, unless they're typed exactly alike. | letter, asn, formats |
+| The prefixes are exact | Clause 7 has an address just if it's held and not withheld. No two entries overlap, and no shorter list has the same addresses. | The order of the entries. | grant, remainder, fewest, range |
+| The printed lists agree | Clauses 5, 6 and 7 have one numbered item for each block, range and entry, which spells it correctly. An entry is picked out to be colored as too small just if it can't be announced. | The notes, sizes and totals, and clause 7's last three columns. That includes all of "May announce", and its words "no, too small". | wording, notation |
+| Clause 9's lists are exact | Withdrawn has just the addresses that were usable and no longer are, and Added the reverse, each in the fewest prefixes and with no overlaps. No longer whole has just the earlier entries that are partly withdrawn. Origin and day aside, a route that was permitted still is just if it has no withdrawn address and meets clause 8. | That the earlier letter is remembered as it stood, and that the page doesn't swap the two letters. The order within each list. | difference, wording |
+| Trial answers agree | A trial gets a verdict just if it can be read. It's permitted just if all its addresses are held and not withheld, it isn't smaller than the smallest piece, and any origin or day that's given fits the letter. The clause and item that are cited do permit or exclude it. The earlier letter's verdict is given just if it differs. | The sentence that gives the reason. Which clause is cited, if several exclude the route. | trial, grant |
+| Rulers agree | A ruler's stretches cover its whole block. An address is marked for hatching just if no permitted route has it, and as withheld just if it is. Each stretch lies within the entry or range that it names. Whatever is listed as "too thin to draw" is permitted, and has addresses in that block. | Each stretch's place, pattern and label on the ruler. What's enlarged. That nothing is missing from "too thin to draw". | ruler |
+| Filters agree | The Cisco and Junos rules pass just the routes that a trial permits when it's given no origin or day. That's by our own account of how a router works, which is at the top of each file. | Writing those rules as the text that you copy, and naming it. | cisco, junos, formats |
+
+Two smaller things are proved too:
+
+- A file is refused if the letter that it replaces is a draft.
+- The page only calls for a letter to be deleted after a yes. That it's the letter which was asked
+  about, and that nothing else removes one, is only tested. This proof rests on Stet's experimental
+  model of a page.
 
 **The rest is only tested.**
 
