@@ -34,3 +34,14 @@ pub fn r1() -> Form {
     ends: "2027-05-31",
   }
 }
+
+// A finished letter that withholds two ranges, each with a note.
+pub fn loa_17() -> Form {
+  var form = form_of(["198.18.0.0/20"], ["198.18.5.0/24", "198.18.12.0/23"])
+  form.holder.name = "Holder Net"
+  form.carrier.name = "Carrier Net"
+  form.reference = "LOA 17"
+  form.withheld[0].note = "County hospital"
+  form.withheld[1].note = "School district"
+  form
+}

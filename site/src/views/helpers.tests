@@ -1,6 +1,6 @@
 import json
 import test_tabs { BrowserTab, css, open_blank_tab, open_tab }
-import ../rules/form { Form }
+import ../rules/form { Form, Line, Section }
 import ../rules/helpers as rule_helpers { r1 }
 import ../rules/samples { Sample }
 
@@ -19,6 +19,13 @@ pub fn open_saved(form: Form) -> BrowserTab {
   tab.store(:local, "letter", json.encode(form))
   tab.visit("/")
   tab
+}
+
+pub fn shown_lines(tab: BrowserTab, section: Section) -> List<Line> {
+  List.filled_by(tab.count(css(".line-{section.name}")), at => {
+    name = "{section.noun} {at + 1}"
+    Line { text: tab.value(name), note: tab.value("Note on {name.lower_ascii()}") }
+  })
 }
 
 pub fn printed_prefixes(tab: BrowserTab) -> List<Text> { tab.texts(css("td.entry-prefix")) }

@@ -1,7 +1,7 @@
 import test_tabs { BrowserTab, css, open_tab, role }
 import ../rules/form { Form, Line, Section }
 import ../rules/helpers as rule_helpers { form_of }
-import ./helpers { is_stamped, open_saved, open_with, paper, printed_prefixes }
+import ./helpers { is_stamped, open_saved, open_with, paper, printed_prefixes, shown_lines }
 
 with test_tabs
 
@@ -330,13 +330,6 @@ data Row { before: Margin, addresses: Addresses, mark: Mark, note: Note, after: 
 
 fn Row.text(self) -> Text {
   "{@before.text}{@addresses.text}{@mark.text}{@note.text}{@after.text}"
-}
-
-fn shown_lines(tab: BrowserTab, section: Section) -> List<Line> {
-  List.filled_by(tab.count(css(".line-{section.name}")), at => {
-    name = "{section.noun} {at + 1}"
-    Line { text: tab.value(name), note: tab.value("Note on {name.lower_ascii()}") }
-  })
 }
 
 type Rows = List<Row> where 1 <= it.size <= 3
