@@ -128,6 +128,10 @@ class Tab {
   async openSaved(form) {
     await this.send("Page.navigate", { url: `${this.origin}/icon.svg` });
     await this.run((text) => localStorage.setItem("letter", text), JSON.stringify(form));
+    await this.reload();
+  }
+
+  async reload() {
     await this.send("Page.navigate", { url: this.origin });
     await eventually(() => this.run(() => document.querySelector(".paper").tagName));
   }
