@@ -25,6 +25,9 @@ server, and keeps your letters in the browser's storage.
 - **Undo** takes back a change to the open letter, or all that you typed on one visit to a field. Each
   letter has its own steps, which are forgotten when the page is reloaded, or when another tab changes
   that letter. Adding or deleting a letter isn't a step.
+- **Ctrl+Z** does just what Undo does, and **Ctrl+Shift+Z** or **Ctrl+Y** what Redo does, with Command
+  on a Mac. In the trial's fields, or while a dialog is open, they leave the letter alone. The Undo and
+  Redo in the browser's own menu never change it.
 - **Save as a file** downloads the open letter, and **Open a file** adds one, exactly as it was typed
   and judged afresh. A file that can't be read whole is refused, and changes nothing.
 - A block is a prefix, such as `198.18.0.0/20`, or that prefix's first and last address, such as
@@ -176,7 +179,10 @@ Two smaller things are proved too:
   families, which it spells, indents and ends in many ways.
 - The wording, the notes, the cautions, and refusing bad AS numbers. No lawyer has read the
   wording.
-- All else that the page draws and does, including the stamp, saving and Undo. Page tests read those
+- That undoing or redoing, by any means, only brings back a letter that you had before. test/undo.mjs
+  takes random steps in Chromium, and compares the letter with a plain list of its versions. It sends
+  the Command keys and the menu's commands, but hasn't been run on a Mac.
+- All else that the page draws and does, including the stamp and saving. Page tests read those
   back.
 - Where lines break, and that nothing overflows. paper.tests measures that in Chromium, at the widths
   of A4 and US Letter, and in windows from 320 to 1,440 pixels wide.
@@ -188,12 +194,13 @@ checked as it's loaded.
 
 ## Stet's parts
 
-It uses the starter's look, data_table, code_view, undo, dialog, menus, tabs, toasts, tooltips,
-uploads and icons. These might have fitted, and were left:
+It uses the starter's look, data_table, code_view, undo, dialog, menus, shortcuts, tabs, toasts,
+tooltips, uploads and icons. These might have fitted, and were left:
 
 - **panes**, since a pane is cut off in a printout, and the letter is there to be printed.
 - **zoomable**, since enlarged rulers have to be on the paper too.
 - **CodeField**, for the lists of blocks, since each line needs its own message and buttons.
 - **data_table**, for the list of letters, since that's one choice to make, which a menu does in one
   click.
+- **shortcuts' Listener**, since it leaves Ctrl+Z to a text field. The part still names the keys.
 - **toasts**, for anything but a refused file, since a problem has to stay until it's fixed.

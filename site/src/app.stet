@@ -7,6 +7,7 @@ import ./views/editor { Editor }
 import ./views/paper { Paper }
 import ./views/toolbar { Toolbar }
 import ./views/trial_panel { TrialPanel }
+import ./views/undo_keys { undo_or_redo }
 
 // Nothing can bring a deleted letter back.
 claim before shelf.remove(_) { dialog.confirm returned true }
@@ -17,7 +18,7 @@ view Page() {
 }
 
 view Workspace() {
-  <main class="workspace">
+  <main class="workspace" on.keydown={undo_or_redo(event)}>
     <Toolbar/>
     <div id="side" class="side"><Editor key={document.id}/></div>
     <div id="desk" class="desk">

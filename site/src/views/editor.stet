@@ -7,11 +7,16 @@ import ../rules/prefix { Family, everything }
 import ../rules/wording { Clause }
 import ../shelf
 import ./lines { Lines }
+import ./undo_keys { is_browser_undo }
 
 pub view Editor() {
   form = document.letter.form
 
-  <div class="editor" on.focusout={document.end_typing()}>
+  <div
+    class="editor"
+    on.focusout={document.end_typing()}
+    on.beforeinput={if is_browser_undo(event.handle) { event.prevent_default() }}
+  >
     if shelf.is_first_unreadable and document.id == shelf.first_id {
       <p class="alert warning caution">
         "Your saved letter couldn't be read, so this is a sample."
@@ -136,7 +141,11 @@ view TextField(field: Field, is_wide: Bool = false) {
     <label>
       {field.label}
       if field is :holder_address | :carrier_address {
-        <textarea rows="2" value={text} on.input={document.make(:text(field, value))}></textarea>
+        <textarea
+          rows="2"
+          value={text}
+          on.input={if not is_browser_undo(event.handle) { document.make(:text(field, value)) }}
+        ></textarea>
       } else {
         <input
           id="field-{field.name}"
@@ -144,7 +153,7 @@ view TextField(field: Field, is_wide: Bool = false) {
           aria-invalid={problem is not none}
           aria-describedby="about-{field.name}"
           value={text}
-          on.input={document.make(:text(field, value))}
+          on.input={if not is_browser_undo(event.handle) { document.make(:text(field, value)) }}
         />
       }
     </label>

@@ -4,6 +4,7 @@ import ../document
 import ../rules/change { LineChange, is_whole_lines }
 import ../rules/form { Line, Section }
 import ./complaint { Complaint }
+import ./undo_keys { is_browser_undo }
 
 table hint(section: Section) -> Str {
   :held     => "A prefix, or its first address – last address, in IPv4 or IPv6. You can paste a whole list."
@@ -51,7 +52,7 @@ view LineRow(section: Section, at: Size, line: Line) {
       autocomplete="off"
       autocapitalize="off"
       value={line.text}
-      on.input={make(:text(value))}
+      on.input={if not is_browser_undo(event.handle) { make(:text(value)) }}
       on.paste={
         if not is_whole_lines(event.text) { return }
         event.prevent_default()
@@ -66,7 +67,7 @@ view LineRow(section: Section, at: Size, line: Line) {
       aria-describedby="about-note-{section.name}-{at}"
       placeholder="Note to print"
       value={line.note}
-      on.input={make(:note(value))}
+      on.input={if not is_browser_undo(event.handle) { make(:note(value)) }}
     />
     <button
       class="ghost icon"

@@ -1,4 +1,4 @@
-// Undo and Redo from the keyboard.
+// Undo and Redo from the keyboard. test/undo.mjs also tries the browser's own.
 import test_tabs { BrowserTab, css }
 import ../rules/form { Line }
 import ../rules/helpers as rule_helpers { loa_17 }
@@ -76,4 +76,13 @@ test "Ctrl+Z takes back a pasted block, but nothing from the trial's field" {
   tab.type("Try an announcement", "198.18.8.0/24")
   for _ in 0..30 { tab.press("ctrl+z") }
   expect tab.stored(:local, "letter") == saved and tab.value("Range 3") == "198.18.9.0/24"
+}
+
+test "the trial's field still undoes its own typing" {
+  tab = open_saved(loa_17())
+  tab.type("Holder", "Tarn")
+  tab.paste("Try an announcement", "198.18.8.0/24")
+  expect tab.texts(css(".decision strong")) == ["Permitted by clause 7.4"]
+  tab.press("ctrl+z")
+  expect tab.value("Try an announcement") == "" and tab.value("Holder") == "Tarn"
 }

@@ -1,0 +1,23 @@
+// The letter has one list of steps to undo, which the keys share with the buttons.
+import browser
+import widgets/shortcuts
+import ../document
+
+// `shortcuts.Listener` isn't used, since it leaves these keys to a text field.
+pub fn undo_or_redo(key: KeyEvent) {
+  keys = shortcuts.keys_of(key) else return
+  if keys is not "mod+z" | "mod+shift+z" | "mod+y" or not are_keys_for_letter() { return }
+  key.prevent_default()
+  if keys == "mod+z" { document.step_back() } else { document.step_forward() }
+}
+
+fn are_keys_for_letter() -> Bool {
+  is_in_trial = Window.find(".trial input", "").any(((_, is_focused)) => is_focused)
+  not is_in_trial and Window.find("dialog[open]", "").is_empty()
+}
+
+// The browser's own steps know nothing of what the page has done to a field, and reach it from
+// anywhere. So the editor cancels them, and a field ignores one that couldn't be canceled.
+pub fn is_browser_undo(input: EventHandle) -> Bool {
+  browser.event_of(input)?.as<InputEvent>()?.input_type is some("historyUndo" | "historyRedo")
+}
