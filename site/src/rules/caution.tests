@@ -90,6 +90,34 @@ expect prefixes_in("Rack 4/12, v1.2, 09:30, ::/129, 192.0.2.0/33 and 192.0.2.9/2
     .map(prefix_text)
   == ["192.0.2.0/24"]
 
+// What each caution says that the note names.
+fn named_by(section: Section, note: Str) -> List<Text> {
+  var form = helpers.loa_17()
+  form.held.push(Line { text: "2001:db8::/32" })
+  form.lines(section)[0].note = note
+  letter = Letter(form)
+  expect not letter.is_draft()
+  cautions(letter, helpers.today).map(
+    it => it.message
+      .replace("The note on {section.noun.lower_ascii()} 1 names ", "")
+      .replace(", but a note withholds nothing.", "")
+  )
+}
+
+test named_by {
+  :held, "except:198.18.9.0/24"              => ["198.18.9.0/24"]
+  :held, "excl.198.18.9.0/24"                => ["198.18.9.0/24"]
+  :held, "except 198.18.9.0/24..."           => ["198.18.9.0/24"]
+  :held, "except:2001:db8:5::/48"            => ["2001:db8:5::/48"]
+  :held, "except 198.18.5.0 - 198.18.13.255" => ["198.18.5.0 – 198.18.13.255"]
+  :withheld, "also:198.18.9.0/24"            => ["198.18.9.0/24"]
+  :held, "see:198.18.5.0/24"                 => []
+  :held, "except 198.18.5.0 - 198.18.5.255"  => []
+  :held, "except:203.0.113.0/24"             => []
+  :held, "except 198.18.9.256"               => []
+  :held, "OID 1.3.198.18.9.0"                => []
+}
+
 fn gap_cautions(earlier_ends: Str, is_open_ended: Bool, starts: Str) -> List<Text> {
   earlier = Form { ..helpers.r1(), ends: earlier_ends, is_open_ended }
   form = Form { ..helpers.r1(), starts, is_open_ended: true }

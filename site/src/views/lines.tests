@@ -288,7 +288,7 @@ test "a saved line's range and note are each a thing to fix, and the toolbar lea
 
 test "an exception in a block's note gets a caution" {
   tab = open_saved(form_of(["198.18.0.0/20"], []))
-  tab.type("Note on block 1", "except 198.18.9.0/24")
+  tab.type("Note on block 1", each("except 198.18.9.0/24", "except:198.18.9.0/24"))
   expect badges(tab) == ["Ready to sign", "1 caution"]
   expect tab.texts(css(".editor section:has(.line-held) .caution"))
     == ["The note on block 1 names 198.18.9.0/24, but a note withholds nothing."]
