@@ -1,6 +1,6 @@
 import ./form { Form, Line, Section }
 import ./helpers { form_of }
-import ./model { Sketch, net_around, width_of }
+import ./model { Gap, Sketch, net_around, width_of }
 
 fn messages(held: [Str], withheld: [Str], day: Date = helpers.today) -> List<Text> {
   cautions(Letter(form_of(held, withheld)), day).map(found => found.message)
@@ -83,6 +83,58 @@ test "a note gets a caution just if it goes on to name something that clause 7 c
 
     // A note that begins with the address is a thing to fix instead.
     expect notes_cautioned(model.form(), section, "{text}{phrase.after}") == []
+  }
+}
+
+// All of ASCII that can be printed and isn't a letter or a digit, and some marks from beyond it.
+fn marks() -> List<Text> {
+  var found: List<Text> = ["\t", "\u{a0}", "\u{200b}", "–", "—", "…", "“", "»", "：", "。", "→"]
+  for code in 0x20..0x7f {
+    if u8(code) is not '0'..='9' | 'a'..='z' | 'A'..='Z' { found.push("{Char(u8(code))}") }
+  }
+
+  found
+}
+
+table Dash | text: Str {
+  hyphen   | "-"
+  en_dash  | "–"
+  spaced   | " - "
+  wide     | "\u{a0}–\t "
+}
+
+test "whatever marks are around it, what a note names gets a caution just if clause 7 has any" (
+  sketch: Sketch,
+  section: Section,
+  dash: Dash,
+  picks: (u16, u16, u16, u16),
+) {
+  model = sketch.model()
+  routes = model.routes().keys()
+  route = routes[Int(picks.0) % routes.size]
+  later = routes.filter(
+    it => width_of(it.first) == width_of(route.first) and not it.first.is_before(route.first)
+  )
+  span = Gap { first: route.first, last: later[Int(picks.1) % later.size].first }
+  (before, after) = (marks()[Int(picks.2) % marks().size], marks()[Int(picks.3) % marks().size])
+  for (text, named) in [
+    ("{route}", Gap { first: route.first, last: route.last() }),
+    ("{span.last}", Gap { first: span.last, last: span.last }),
+    ("{span.first}{dash.text}{span.last}", span),
+    ("{span.last}{dash.text}{span.first}", span),
+  ] {
+    expect notes_cautioned(model.form(), section, "not{before}{text}{after}now").map(it => it.name)
+      == if model.schedule().any(entry => named.meets(entry)) { [section.name] } else { [] }
+  }
+}
+
+test "no two marks hide what a note names" {
+  set_time_limit(120s)
+  text = each("198.18.9.0/24", "2001:db8:5::/48", "198.18.5.0 – 198.18.13.255")
+  for one in marks() {
+    for other in marks() {
+      expect named_by(:held, "not{one}{other}{text}{one}{other}") == [text]
+    }
   }
 }
 
