@@ -95,7 +95,15 @@ address and meets clause 8.
   a colon and a digit, as in `198.18.9.256` or `1.3.6.1.4.1`.
 - **An address later in a note doesn't make a draft, and neither holds nor withholds anything.** So a
   letter can be signed with `except 198.18.9.0/24` beside a block, and still grants that range. The
-  note gets a caution if it names addresses in clause 7, and otherwise nothing is said.
+  note gets one caution if it names addresses in clause 7, and otherwise nothing is said. An address
+  is found whatever punctuation is before or after it. With a slash and a length, it names that
+  prefix, even if it's misaligned. Two addresses that are joined by a dash, as in a withheld range,
+  name everything from one to the other, whichever comes first.
+- **An address in a note isn't found if it runs straight into a letter or a digit, or is part of a
+  longer address or dotted number.** So `v198.18.9.0`, `198.18.9.256` and `1.3.198.18.9.0` get no
+  caution, and `add:2001:db8:5::` is taken for one address, since `add` is hexadecimal. Only letters
+  that have a case count, so an address in Chinese text needs no spaces. Nor is an address found if
+  it's spelled in a way that a block's can't be, as `198.18.9/24` and `198.018.9.0` are.
 - A missing or invisible name, a bad AS number, a missing or backward date, or having no blocks also
   makes a draft. Overlapping blocks, withholding everything and a term that has run out only get a
   caution.
@@ -177,8 +185,11 @@ Two smaller things are proved too:
 - That a printout is the same whatever is open on the screen, which test/printout.mjs tries.
 - Finding that a note begins with an address. letter.tests tries generated addresses of both
   families, which it spells, indents and ends in many ways.
-- The wording, the notes, the cautions, and refusing bad AS numbers. No lawyer has read the
-  wording.
+- That a note which names an address in clause 7 gets a caution, within the limit above.
+  caution.tests compares that with the model, for generated addresses and ranges between any two
+  marks.
+- The wording, the notes, the other cautions, and refusing bad AS numbers. No lawyer has read
+  the wording.
 - That undoing or redoing, by any means, only brings back a letter that you had before. test/undo.mjs
   takes random steps in Chromium, and compares the letter with a plain list of its versions. It sends
   the Command keys and the menu's commands, but hasn't been run on a Mac.

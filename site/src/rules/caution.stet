@@ -1,14 +1,13 @@
 // Things that don't make the letter a draft, but that she probably didn't mean.
-import addr
 import time { Date }
-import unicode
 import ./amount { amount }
 import ./change { Change }
 import ./form { Section }
 import ./grant { Grant }
 import ./letter { Letter, are_blocks_known, has_address_for_note }
-import ./notation { from_addr, prefix_text, range_text }
-import ./prefix { Family, Prefix, covers, touches }
+import ./mention { ranges_named }
+import ./notation { prefix_text, range_text }
+import ./prefix { Family, covers, touches }
 import ./remainder { remainder }
 import ./wording { Clause, date_text }
 
@@ -85,27 +84,15 @@ fn addresses_in_notes(letter: Letter, section: Section) -> List<Caution> {
   var found = List<Caution>()
   for at, line in letter.form.lines(section) {
     if has_address_for_note(line) { continue }
-    named =
-      prefixes_in(line.note).first_where(it => touches(letter.grant.prefixes, it)) else continue
+    named = ranges_named(line.note)
+        .first_where(range => letter.grant.prefixes.any(entry => range.overlaps(entry)))
+      else continue
     name = "{section.noun.lower_ascii()} {at + 1}"
-    message = "The note on {name} names {prefix_text(named)}, but a note withholds nothing."
+    message = "The note on {name} names {range_text(named)}, but a note withholds nothing."
     found.push(Caution { clause, message })
   }
 
   found
-}
-
-// This is only for a caution, so it also takes a bare address or a misaligned prefix.
-fn prefixes_in(note: Str) -> List<Prefix> {
-  words = unicode.split_where(
-    note,
-    char => char is not '0'..='9' | 'a'..='z' | 'A'..='Z' | '.' | ':' | '/',
-  )
-  words.filter_map(word => {
-    unpunctuated = word.strip_suffix(".") else word.strip_suffix(":") else word
-    net = addr.parse_net_masked(word) else try addr.parse_net_masked(unpunctuated)
-    from_addr(net.first).widened(net.prefix_length)
-  })
 }
 
 fn stranded_pieces(grant: Grant, family: Family) -> Caution? {

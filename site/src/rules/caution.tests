@@ -138,10 +138,6 @@ test "no two marks hide what a note names" {
   }
 }
 
-expect prefixes_in("Rack 4/12, v1.2, 09:30, ::/129, 192.0.2.0/33 and 192.0.2.9/24.")
-    .map(prefix_text)
-  == ["192.0.2.0/24"]
-
 // What each caution says that the note names.
 fn named_by(section: Section, note: Str) -> List<Text> {
   var form = helpers.loa_17()
