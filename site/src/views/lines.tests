@@ -1,6 +1,6 @@
-import test_tabs { BrowserTab, css, open_tab, role }
+import test_tabs { BrowserTab, css, open_tab, role, wait }
 import ../rules/form { Form, Line, Section }
-import ../rules/helpers as rule_helpers { form_of }
+import ../rules/helpers as rule_helpers { form_of, loa_17 }
 import ./helpers { is_stamped, open_saved, open_with, paper, printed_prefixes, shown_lines }
 
 with test_tabs
@@ -160,6 +160,21 @@ test "removing a line leaves the others as they were" {
   tab.click("Remove range 2")
   expect tab.value("Range 2") == "2001:db8:a4::/46"
   expect tab.texts(css("#clause-6 .addresses")) == ["198.18.5.0/24", "2001:db8:a4::/46"]
+}
+
+test "a double click removes one range, and one Undo brings it back" {
+  tab = open_saved(loa_17())
+  tab.double_click("Remove range 1")
+  expect tab.texts(css("#clause-6 .addresses")) == ["198.18.12.0/23"]
+  expect printed_prefixes(tab) == ["198.18.0.0/21", "198.18.8.0/22", "198.18.14.0/23"]
+  tab.click("Undo")
+  expect shown_lines(tab, :withheld) == loa_17().withheld
+  for _ in 0..2 {
+    wait(1s)
+    tab.click("Remove range 1")
+  }
+
+  expect shown_lines(tab, :withheld) == []
 }
 
 test "a letter with no blocks is a draft that allows nothing" {
