@@ -37,6 +37,7 @@ server, and keeps your letters in the browser's storage.
 - You can paste a list of blocks or of ranges, in either form, one to a row, with a note after a `#`
   or a tab. The rows fill an empty line, or go below one that's in use. One row with a note is taken
   in the same way, and one row with no note is pasted at the cursor.
+- A line's **×** removes it. A double click removes just one line, and likewise loosens just one limit.
 - **Try an announcement** by typing a prefix or clicking a ruler. The clause that decides it is
   quoted and highlighted. Its origin and its day are checked too, if you fill them in.
 - **Print** the letter, or use **Copy as…** for plain text, or a Cisco IOS or Junos prefix filter.

@@ -82,7 +82,10 @@ view CautionNote(at: Size, found: Caution) {
   <div id="caution-{at}" class="alert warning caution" tabindex="-1">
     <span>{found.message}</span>
     if found.remedy is some(remedy) {
-      <button class="small" on.click={document.make(remedy.change)}>{remedy.label}</button>
+      // By the second click of a double click, this is the next caution's button.
+      <button class="small" on.click={if event.click_count <= 1 { document.make(remedy.change) }}>
+        {remedy.label}
+      </button>
     }
   </div>
 }

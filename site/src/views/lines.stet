@@ -73,7 +73,8 @@ view LineRow(section: Section, at: Size, line: Line) {
       class="ghost icon"
       aria-label="Remove {name.lower_ascii()}"
       on.click={
-        make(:remove)
+        // By the second click of a double click, this is the next line's button.
+        if event.click_count <= 1 { make(:remove) }
         Window.focus("add-{section.name}")
       }
     >
