@@ -1,5 +1,6 @@
 // Where the letter's lines break, on paper and in windows of different widths.
 import test_tabs { BrowserTab, css }
+import ../rules/form { Line }
 import ../rules/grant { Limits }
 import ../rules/helpers as rule_helpers { form_of }
 import ./helpers { open_saved, printed_prefixes }
@@ -145,4 +146,28 @@ test "clause 9's prefixes are as legible as clause 7's" {
   show_on(tab, :a4)
   tab.resize(360, 800)
   expect broken(tab, ".listed .figures") == []
+}
+
+test "a long item number on a ruler is whole or left out, and those that fit stay" {
+  set_time_limit(5m)
+  groups = "1305 2605 3905 4c05 5f05 7205 8505 9805 ab05 be05 d105 e405".words().list()
+  var form = form_of(["2001:db8::/32"], [])
+  form.withheld = groups.map(group => Line { text: "2001:db8:{group}::/48" })
+  tab = open_saved(form)
+  expect printed_prefixes(tab).size == 148
+  for medium in [Medium.a4, Medium.us_letter, Medium.phone, Medium.desktop] {
+    show_on(tab, medium)
+    for (group, number) in [("b000", "7.111"), ("d800", "7.135"), ("e800", "7.147")] {
+      stretch = "#block-1 > .ruler [aria-label='Try 2001:db8:{group}::/37']"
+      if tab.texts(css("{stretch} b")).is_empty() { continue }
+      (room, label) = (tab.bounding_box(css(stretch)), tab.bounding_box(css("{stretch} b")))
+      expect tab.texts(css("{stretch} b")) == [number]
+        and room.x <= label.x
+        and label.x + label.width <= room.x + room.width
+    }
+  }
+
+  show_on(tab, :a4)
+  labels = tab.texts(css("#block-1 > .ruler b"))
+  for number in ["7.1", "7.62", "7.123", "7.148"] { expect labels.has(number) }
 }
