@@ -117,12 +117,13 @@ class Tab {
     return result.value;
   }
 
-  // `media` has the values of media features, such as prefers-color-scheme.
-  async setDevice({ width, height, media = {} }) {
+  // `media` has the values of media features, such as prefers-color-scheme. With the `type` "print",
+  // the window has the page's print styles.
+  async setDevice({ width, height, media = {}, type = "" }) {
     const metrics = { width, height, deviceScaleFactor: scale, mobile: false };
     const features = Object.entries(media).map(([name, value]) => ({ name, value }));
     await this.send("Emulation.setDeviceMetricsOverride", metrics);
-    await this.send("Emulation.setEmulatedMedia", { features });
+    await this.send("Emulation.setEmulatedMedia", { features, media: type });
   }
 
   async openSaved(form) {
