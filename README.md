@@ -119,6 +119,8 @@ address and meets clause 8.
 - Hatching is drawn at least four pixels wide, so it may hide a thinner neighbor. Up to four finely
   divided places in each block are drawn again, enlarged. Thin permission is chosen before thin
   hatching.
+- **A label on a ruler is whole, or left out if it can't fit in its stretch,** on paper and in a window
+  of any width. It's drawn over any hatching or trial's marker that would cross it.
 - **Every unbroken run of permitted addresses is shown on a ruler, or named below the rulers.** A run
   is shown if one of its entries fills at least a thirty-second of one of its block's rulers. All the
   entries of the other runs are listed in one line, such as "Also permitted, but too thin to draw:
@@ -183,6 +185,9 @@ Two smaller things are proved too:
 - The hatching. test/hatching.mjs reads one letter's rulers back from their pixels, on a desktop, on
   a phone, in dark mode and in high contrast, and in A4 and US Letter PDFs printed from each with
   backgrounds off. test/watermark.mjs looks for a draft's mark on each sheet.
+- That every item number that can be read on a ruler is that stretch's own. rulers.tests reads the
+  numbers back, and test/labels.mjs measures each label of five letters in two fonts, at the widths of
+  A4 and US Letter. It tries four of them in windows from 320 to 1,440 pixels wide too.
 - That a printout is the same whatever is open on the screen, which test/printout.mjs tries.
 - Finding that a note begins with an address. letter.tests tries generated addresses of both
   families, which it spells, indents and ends in many ways.

@@ -105,7 +105,7 @@ pub fn divisions(area: Prefix, halvings: Size) -> List<Prefix> {
 // A stretch that's more halvings than this below its ruler is too thin to read.
 const readable_halvings = 5
 
-fn is_readable(part: Prefix, ruler: Prefix) -> Bool {
+pub fn is_readable(part: Prefix, ruler: Prefix) -> Bool {
   ruler.contains(part) and part.length() <= ruler.length() + readable_halvings
 }
 

@@ -148,6 +148,14 @@ test "clause 9's prefixes are as legible as clause 7's" {
   expect broken(tab, ".listed .figures") == []
 }
 
+fn is_whole_or_left_out(tab: BrowserTab, route: Str, number: Str) -> Bool {
+  stretch = "#block-1 > .ruler [aria-label='Try {route}']"
+  room = tab.bounding_box(css(stretch))
+  [shown] = tab.texts(css("{stretch} b")) else return true
+  label = tab.bounding_box(css("{stretch} b"))
+  shown == number and room.x <= label.x and label.x + label.width <= room.x + room.width
+}
+
 test "a long item number on a ruler is whole or left out, and those that fit stay" {
   set_time_limit(5m)
   groups = "1305 2605 3905 4c05 5f05 7205 8505 9805 ab05 be05 d105 e405".words().list()
@@ -158,12 +166,7 @@ test "a long item number on a ruler is whole or left out, and those that fit sta
   for medium in [Medium.a4, Medium.us_letter, Medium.phone, Medium.desktop] {
     show_on(tab, medium)
     for (group, number) in [("b000", "7.111"), ("d800", "7.135"), ("e800", "7.147")] {
-      stretch = "#block-1 > .ruler [aria-label='Try 2001:db8:{group}::/37']"
-      if tab.texts(css("{stretch} b")).is_empty() { continue }
-      (room, label) = (tab.bounding_box(css(stretch)), tab.bounding_box(css("{stretch} b")))
-      expect tab.texts(css("{stretch} b")) == [number]
-        and room.x <= label.x
-        and label.x + label.width <= room.x + room.width
+      expect is_whole_or_left_out(tab, "2001:db8:{group}::/37", number)
     }
   }
 

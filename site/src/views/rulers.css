@@ -3,6 +3,7 @@ figure { margin: 0 0 0.4rem; break-inside: avoid }
 
 .bar {
   position: relative;
+  isolation: isolate;
   height: 2.3rem;
   margin-top: 0.15rem;
   border-block: 1.5px solid var(--ink);
@@ -35,44 +36,70 @@ figure { margin: 0 0 0.4rem; break-inside: avoid }
 .stretch {
   position: absolute;
   inset-block: 0;
-  display: grid;
-  place-content: center start;
+  display: flex;
+  gap: 0;
+  align-items: center;
+  justify-content: start;
   min-height: 0;
   padding: 0;
   border-radius: 0;
   cursor: pointer;
   border: solid var(--ink);
   border-width: 0 0 0 1px;
-  container-type: inline-size;
+  container: stretch / inline-size;
 }
 
-/* However thin it is, hatching stays in sight, on top of its neighbors. */
-.stretch.too-small { z-index: 1; min-width: 4px; border-color: currentColor }
-.stretch.withheld { z-index: 2; min-width: 4px; border-color: currentColor }
+/* However thin it is, hatching stays in sight, on top of its neighbors. It's this copy that's raised,
+   and not the stretch, so that every label can be higher still. */
+.stretch:is(.too-small, .withheld, :hover)::after {
+  content: "";
+  position: absolute;
+  inset: 0 0 0 -1px;
+  border: inherit;
+  background: inherit;
+}
 
-.stretch span {
-  display: none;
-  padding: 1px 2px;
+.stretch:is(.too-small, .withheld) { min-width: 4px; border-color: currentColor }
+.stretch.too-small::after { z-index: 1 }
+.stretch.withheld::after { z-index: 2 }
+.stretch:hover::after, .stretch:hover .label { filter: brightness(0.94) }
+
+/* A number that's cut off reads as another item's. So an unseen stand-in takes the label's room
+   first, whatever the font, and the label is only drawn if there's some to spare. */
+.stand-in { flex: none; visibility: hidden }
+.stand-in::before { content: attr(data-number) }
+.stand-in::after { content: attr(data-size) }
+.spare { position: relative; z-index: 3; flex: 1; container: spare / inline-size }
+.stand-in, .spare, .label { display: none; font: 0.58rem/1.1 var(--font-sans) }
+.stand-in::before, .label b { display: block; font-weight: 700 }
+
+/* It lies over its stand-in, and has margins as far as there's room for them. */
+.label {
+  position: absolute;
+  right: calc(100% - min(var(--margin, 0px) + 4px, 100cqi));
+  padding: 1px min(2px, 50cqi);
   border-radius: 2px;
-  font: 0.65rem/1.1 var(--font-sans);
+  background: white;
   text-align: center;
   white-space: nowrap;
+  translate: 0 -50%;
 }
 
-.stretch b { display: block; font-size: 0.72rem; font-weight: 700 }
-.stretch:not(.permitted) span { background: white }
+.permitted .label { background: var(--permitted-tint) content-box }
 
-@container (min-width: 1.15rem) {
-  .stretch span { display: block }
-  .stretch b { font-size: 0.58rem }
+@container stretch (min-width: 1.15rem) {
+  .stand-in, .spare { display: block }
 }
 
-@container (min-width: 2rem) {
-  .stretch span { margin-left: 3px; text-align: left }
-  .stretch b { font-size: 0.72rem }
+@container spare (width > 0) {
+  .label { display: block }
 }
 
-.stretch:hover { filter: brightness(0.94) }
+@container stretch (min-width: 2rem) {
+  .stand-in, .label { font-size: 0.65rem }
+  .stand-in::before, .label b { font-size: 0.72rem }
+  .label { --margin: 3px; text-align: left }
+}
 
 .marker {
   position: absolute;

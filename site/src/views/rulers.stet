@@ -4,7 +4,7 @@ import ../rules/grant { Grant }
 import ../rules/letter { Letter }
 import ../rules/notation { address_text, prefix_text }
 import ../rules/prefix { Prefix }
-import ../rules/ruler { Stretch, divisions, place, stretches, supplement }
+import ../rules/ruler { Stretch, divisions, is_readable, place, stretches, supplement }
 import ../rules/wording { Clause, held_items }
 import ./figures { Figures }
 import ./item { ItemLine }
@@ -75,12 +75,15 @@ view StretchBox(stretch: Stretch, area: Prefix) {
     style.width="{spot.width.round_to(3)}%"
     data-tip="{number} · {prefix_text(stretch.route)} · {shading.meaning}"
   >
-    <span>
-      <b>{number}</b>
-      if stretch.route != stretch.part { " part of" }
-      " /{stretch.route.length()}"
-    </span>
+    if is_readable(stretch.part, area) { <Label number={number} stretch={stretch}/> }
   </button>
+}
+
+view Label(number: Str, stretch: Stretch) {
+  size = "{if stretch.route == stretch.part { "" } else { "part of " }}/{stretch.route.length()}"
+
+  <i class="stand-in" data-number={number} data-size={size}></i>
+  <span class="spare"><span class="label"><b>{number}</b>" {size}"</span></span>
 }
 
 view Marker(route: Prefix, area: Prefix) {
