@@ -85,7 +85,7 @@ fn addresses_in_notes(letter: Letter, section: Section) -> List<Caution> {
   for at, line in letter.form.lines(section) {
     if has_address_for_note(line) { continue }
     named = ranges_named(line.note)
-        .first_where(range => letter.grant.prefixes.any(entry => range.overlaps(entry)))
+        .first_where(range => range.pieces().any(piece => touches(letter.grant.prefixes, piece)))
       else continue
     name = "{section.noun.lower_ascii()} {at + 1}"
     message = "The note on {name} names {range_text(named)}, but a note withholds nothing."
