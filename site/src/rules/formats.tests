@@ -66,3 +66,7 @@ test "the plain text has clause 9's empty lists, and a sentence for each changed
     "The smallest piece in IPv6 changes from /48 to /44.",
   ]
 }
+
+expect plain_text(Letter(helpers.loa_17())).contains(
+  "I am authorized to sign for Holder Net this letter to Carrier Net, dated 8 January 2027 (reference LOA 17)."
+)

@@ -1,5 +1,5 @@
 import ./form { Form, Line }
-import ./helpers { form_of, grant_of, today }
+import ./helpers { form_of, grant_of, loa_17, today }
 import ./samples { Sample }
 
 test "the schedule says how each prefix may be announced" {
@@ -79,4 +79,22 @@ test "an origin has changed just if its number has" {
   expect changed_terms(earlier, Letter(form)) == ["The origin changes from AS64500 to AS64501."]
   form.carrier.asn = "64500"
   expect changed_terms(earlier, Letter(Form { ..form, origin: :carrier })) == []
+}
+
+test "the signature's sentence has no parentheses if there's no reference" {
+  form = Form { ..loa_17(), reference: each("", " ", "\u{200b}") }
+  expect wording(Letter(form), :signature)
+    == "I am authorized to sign for Holder Net this letter to Carrier Net, dated 8 January 2027."
+}
+
+test "a draft's signature shows what's missing" {
+  expect wording(Letter(Form {}), :signature)
+    == "I am authorized to sign for ________ this letter to ________, dated ________."
+}
+
+test "a replacement's signature has its own date and reference" {
+  letter = Letter(Form { ..loa_17(), issued: "2027-03-01", reference: "LOA 18" }, earlier: loa_17())
+  expect Clause.signature.number_in(letter) == 10
+  expect wording(letter, :signature).ends_with("dated 1 March 2027 (reference LOA 18).")
+  expect wording(letter, :replaced).ends_with("dated 8 January 2027 (reference LOA 17).")
 }

@@ -2,7 +2,7 @@
 import test_tabs { BrowserTab, css }
 import ../rules/form { Line }
 import ../rules/grant { Limits }
-import ../rules/helpers as rule_helpers { form_of }
+import ../rules/helpers as rule_helpers { form_of, loa_17 }
 import ./helpers { open_saved, printed_prefixes }
 
 with test_tabs
@@ -173,4 +173,13 @@ test "a long item number on a ruler is whole or left out, and those that fit sta
   show_on(tab, :a4)
   labels = tab.texts(css("#block-1 > .ruler b"))
   for number in ["7.1", "7.62", "7.123", "7.148"] { expect labels.has(number) }
+}
+
+test "the box that she signs names the letter" {
+  tab = open_saved(loa_17())
+  tab.click("Remove range 2")
+  show_on(tab, :a4)
+  expect tab.texts(css(".clause:has(.sign-here) .wording")) == [
+    "I am authorized to sign for Holder Net this letter to Carrier Net, dated 8 January 2027 (reference LOA 17).",
+  ]
 }
