@@ -44,6 +44,8 @@ server, and keeps your letters in the browser's storage.
   A filter's name, such as `LOA-1f0c93ab`, is a hash of what it permits, so that pasting it doesn't
   add to an older one. It deletes nothing from a router, so **the carrier has to apply it in place
   of the older one,** as its first line says.
+- The sentence that you sign names both parties, the letter's date and any reference, since it may be
+  printed on a sheet of its own. It's always on the same sheet as the line to sign on.
 
 ## Replacing a letter
 
@@ -188,6 +190,8 @@ Two smaller things are proved too:
 - That every item number that can be read on a ruler is that stretch's own. rulers.tests reads the
   numbers back, and test/labels.mjs measures each label of five letters in two fonts, at the widths of
   A4 and US Letter. It tries four of them in windows from 320 to 1,440 pixels wide too.
+- That the sheet with the line to sign on has the sentence that names the letter. test/signature.mjs
+  moves that box past the foot of a sheet, in A4 and US Letter PDFs.
 - That a printout is the same whatever is open on the screen, which test/printout.mjs tries.
 - Finding that a note begins with an address. letter.tests tries generated addresses of both
   families, which it spells, indents and ends in many ways.

@@ -61,15 +61,19 @@ pub fn wording(letter: Letter, clause: Clause) -> Text {
       + "Each may be announced whole or in pieces, subject to clause {Clause.smallest.number}."
     :smallest => "No route may be more specific than /{form.limits.ipv4} in IPv4 or /{form.limits.ipv6} in IPv6, "
       + "even if clause {Clause.prefixes.number} lists it."
-    :replaced => revocation(letter.earlier else panic("only a replacement has this clause"))
-    :signature => "I am authorized to sign this letter for the Holder."
+    :replaced => "From its first day, this letter replaces and revokes the letter "
+      + "{dated(letter.earlier else panic("only a replacement has this clause"))}."
+    // The signature may be printed on a sheet of its own, so it says which letter it's for.
+    :signature => "I am authorized to sign for {or_gap(form.holder.name)} "
+      + "this letter to {or_gap(form.carrier.name)}, {dated(form)}."
   }
 }
 
-fn revocation(earlier: Form) -> Text {
-  reference = inked(earlier.reference)
-  "From its first day, this letter replaces and revokes the letter dated {date_text(earlier.issued)}"
-    + if reference.is_empty() { "." } else { " (reference {reference})." }
+// The words that tell one of her letters from another.
+fn dated(form: Form) -> Text {
+  reference = inked(form.reference)
+  "dated {date_text(form.issued)}"
+    + if reference.is_empty() { "" } else { " (reference {reference})" }
 }
 
 pub fn or_gap(text: Str) -> Text {
