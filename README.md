@@ -111,8 +111,12 @@ address and meets clause 8.
   makes a draft. Overlapping blocks, withholding everything and a term that has run out only get a
   caution.
 - **A replacement keeps the earlier last day,** so it's a draft until you move that, if it has passed.
-  It remembers just the letter that it replaces, and not any that came before. In its reference,
-  invisible characters count as spaces.
+  It remembers just the letter that it replaces, and not any that came before.
+- **References that differ by a space or an invisible character inside them count as different.** So
+  `LOA 17` can be replaced by `LOA 17` with a no-break space, though the two look alike on paper. Only
+  those at a reference's ends are ignored.
+- **A tab that's left open doesn't notice that a term has run out** until it's reloaded, so until then
+  that letter gets no caution.
 - **A file is refused if it has a field missing, repeated or unknown,** since a lost list of ranges
   would grant them all. So is one whose earlier letter is a draft, which the page never writes.
 - If the open letter is deleted, here or in another tab, the first in the list is opened. A saved

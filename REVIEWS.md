@@ -143,3 +143,13 @@ These follow the nine above. README.md names the first.
     day, a letter dated 8 January 2027 "replaces and revokes the letter dated 8 January 2027".
 14. Should every reserved AS number be refused? `4294967295` is, but a letter whose origin is `AS23456`
     or `AS65535` is ready to sign. An older router shows 23456 in place of any four-byte number.
+
+## The owner's answers, 8 January 2027
+
+These cover both reviews above.
+
+- Bugs 1 and 2 of each review are fixed. Bug 3 of each stays, and README.md gives them as limits.
+- Question 6: a double click removes one line.
+- Question 11: the sentence that she signs names the parties, the date and the reference.
+- The other questions are settled as the page behaves today. So is a block whose ends aren't one
+  prefix, which makes a draft.
