@@ -125,8 +125,9 @@ address and meets clause 8.
 - Hatching is drawn at least four pixels wide, so it may hide a thinner neighbor. Up to four finely
   divided places in each block are drawn again, enlarged. Thin permission is chosen before thin
   hatching.
-- **A label on a ruler is whole, or left out if it can't fit in its stretch,** on paper and in a window
-  of any width. It's drawn over any hatching or trial's marker that would cross it.
+- **A label on a ruler is whole or left out,** on paper and in a window of any width. It's left out if
+  it can't fit in its stretch, or if that's under about 20 pixels wide. It's drawn over any hatching or
+  trial's marker that would cross it.
 - **Every unbroken run of permitted addresses is shown on a ruler, or named below the rulers.** A run
   is shown if one of its entries fills at least a thirty-second of one of its block's rulers. All the
   entries of the other runs are listed in one line, such as "Also permitted, but too thin to draw:
@@ -200,15 +201,14 @@ Two smaller things are proved too:
 - Finding that a note begins with an address. letter.tests tries generated addresses of both
   families, which it spells, indents and ends in many ways.
 - That a note which names an address in clause 7 gets a caution, within the limit above.
-  caution.tests compares that with the model, for generated addresses and ranges between any two
-  marks.
+  caution.tests compares that with the model, for generated addresses and ranges, with each of ASCII's
+  marks and a few others around them.
 - The wording, the notes, the other cautions, and refusing bad AS numbers. No lawyer has read
   the wording.
 - That undoing or redoing, by any means, only brings back a letter that you had before. test/undo.mjs
   takes random steps in Chromium, and compares the letter with a plain list of its versions. It sends
   the Command keys and the menu's commands, but hasn't been run on a Mac.
-- All else that the page draws and does, including the stamp and saving. Page tests read those
-  back.
+- All else that the page draws and does, including the stamp and saving. Page tests read those back.
 - Where lines break, and that nothing overflows. paper.tests measures that in Chromium, at the widths
   of A4 and US Letter, and in windows from 320 to 1,440 pixels wide.
 - Splitting pasted rows into addresses and notes, which is tried on generated rows, alone and in lists.
