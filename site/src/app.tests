@@ -1,4 +1,6 @@
-import test_tabs { css, open_tab }
+import test_tabs { BrowserTab, css, open_tab, wait }
+import ./rules/helpers as rule_helpers { form_with_one_range }
+import ./views/helpers { open_saved }
 
 with test_tabs
 
@@ -88,4 +90,31 @@ test "two blocks that make one prefix each say that they're part of it" {
     == ["7.7 part of /22", "7.7 part of /22"]
   expect tab.texts(css(".legend li"))
     == ["May be announced (clause 7)", "Withheld (clause 6)", "Too small to announce (clause 8)"]
+}
+
+const phone_height = 800
+
+// Whether all of the target is in the window, and above the buttons at its foot.
+fn is_in_view(tab: BrowserTab, target: Str) -> Bool {
+  box = tab.bounding_box(target)
+  box.y >= 0.0 and box.y + box.height <= min(tab.bounding_box(css(".jumps")).y, F64(phone_height))
+}
+
+test "on a phone, each button that jumps brings its own place into view" {
+  set_time_limit(120s)
+  tab = open_saved(form_with_one_range())
+  tab.resize(390, phone_height)
+  tab.click("Replace this letter")
+  for (button, place) in [
+    ("See the letter", css(".paper h2", text: "Letter of Authorization")),
+    ("Edit", "Block 1"),
+    ("Show clause 9", css(".paper h3", text: "9 Letter replaced")),
+    ("Edit", "Block 1"),
+    ("Show clause 10", css(".paper h3", text: "10 Signature")),
+  ] {
+    expect not is_in_view(tab, place)
+    tab.click(button)
+    wait(1s)
+    expect is_in_view(tab, place)
+  }
 }

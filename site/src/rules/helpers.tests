@@ -45,3 +45,12 @@ pub fn loa_17() -> Form {
   form.withheld[1].note = "School district"
   form
 }
+
+// A finished letter that holds one block, and withholds one range from it.
+pub fn form_with_one_range() -> Form {
+  var form = form_of(["198.18.0.0/20"], ["198.18.5.0/24"])
+  form.holder.name = "Holder Net"
+  form.carrier.name = "Carrier Net"
+  form.reference = "LOA 17"
+  form
+}

@@ -1,5 +1,5 @@
-import test_tabs { css, open_tab }
-import ../rules/helpers as rule_helpers { form_of }
+import test_tabs { BrowserTab, css, open_tab }
+import ../rules/helpers as rule_helpers { form_of, form_with_one_range }
 import ./helpers { open_r2, open_saved, open_with }
 
 with test_tabs
@@ -109,4 +109,48 @@ test "each key press on a × removes one line, however quick" {
   key = each("enter", "space")
   for _ in 0..2 { tab.press_in("Remove range 1", key) }
   expect tab.texts(css("#clause-6 .addresses")) == ["198.18.3.0/24"]
+}
+
+// The label of each field that has something to fix, and then what it says.
+fn complaints(tab: BrowserTab) -> List<Text> { tab.texts(css(".field:has(.danger) > *")) }
+
+test "a missing name and a backward term are each explained at their own field" {
+  (label, text, message) = each(
+    ("Signed by", "", "Give a name."),
+    ("Last day", "2027-01-07", "This is before the first day."),
+  )
+
+  tab = open_saved(form_with_one_range())
+  tab.type(label, text)
+  expect complaints(tab) == [label, message]
+}
+
+test "a replacement's reference and carrier are each explained at their own field" {
+  tab = open_saved(form_with_one_range())
+  tab.click("Replace this letter")
+  expect complaints(tab) == ["Reference", "Give the replacement a reference."]
+  tab.type("Reference", "loa 17")
+  tab.type("Carrier's AS", "AS64511")
+  expect tab.texts(css(".readiness .badge")) == ["Draft: 2 things to fix"]
+  expect complaints(tab) == [
+    "Carrier's AS",
+    "The earlier letter is to AS64510. A letter to one carrier can't revoke another's.",
+    "Reference",
+    "This is the earlier letter's reference. Give a new one.",
+  ]
+}
+
+test "she can allow an IPv6 leftover, and one Undo brings its caution back" {
+  caution = "1 prefix is smaller than /48, so 32,768 × /64 can't be announced."
+  rows = css("td:is(.entry-prefix, .entry-terms)")
+  tab = open_saved(form_with_one_range())
+  tab.type("Block 1", "2001:db8::/47")
+  tab.type("Range 1", "2001:db8::/49")
+  expect tab.texts(rows) == ["2001:db8:0:8000::/49", "no, too small", "2001:db8:1::/48", "/48 only"]
+  expect tab.texts(css(".caution span")) == [caution]
+  tab.click("Allow IPv6 down to /49")
+  expect tab.count(css(".caution")) == 0
+  expect tab.texts(rows) == ["2001:db8:0:8000::/49", "/49 only", "2001:db8:1::/48", "/48 to /49"]
+  tab.click("Undo")
+  expect tab.texts(css(".caution span")) == [caution]
 }

@@ -1,6 +1,6 @@
 import test_tabs { BrowserTab, css, open_tab, role, wait }
 import ../rules/form { Form }
-import ../rules/helpers as rule_helpers { form_of, r1 }
+import ../rules/helpers as rule_helpers { form_of, form_with_one_range, r1 }
 import ./helpers {
   add_sample, changes, delete_letter, listed, open_letter, open_r2, open_saved, paper,
   printed_prefixes,
@@ -74,6 +74,15 @@ test "deleting asks first, and a deleted letter stays deleted" {
   expect listed(tab) == [both[2 - number]]
   tab.reload()
   expect listed(tab) == [both[2 - number]]
+}
+
+test "the question before deleting names the letter, and says what deleting doesn't do" {
+  tab = open_saved(form_with_one_range())
+  tab.click("Delete")
+  expect tab.texts(css("dialog :is(h2, p)")) == [
+    "Delete this letter?",
+    "Carrier Net · LOA 17 · 8 January 2027. Undo can't bring it back, and deleting it doesn't revoke it.",
+  ]
 }
 
 test "deleting the last letter leaves a blank one" {
@@ -201,4 +210,10 @@ test "a file adds a letter just as it was typed, and one that isn't whole change
     wait(1m)
     expect tab.count(css(".toast")) == 0
   }
+}
+
+test "a letter with no carrier and no reference is saved as Letter.json" {
+  tab = open_saved(form_with_one_range())
+  for target in ["Delete", "Keep it", "For another carrier", "Save as a file"] { tab.click(target) }
+  expect tab.downloads().map(file => file.name) == ["Letter.json"]
 }

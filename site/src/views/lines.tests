@@ -1,6 +1,6 @@
 import test_tabs { BrowserTab, css, open_tab, role, wait }
 import ../rules/form { Form, Line, Section }
-import ../rules/helpers as rule_helpers { form_of, loa_17 }
+import ../rules/helpers as rule_helpers { form_of, form_with_one_range, loa_17 }
 import ./helpers { is_stamped, open_saved, open_with, paper, printed_prefixes, shown_lines }
 
 with test_tabs
@@ -363,4 +363,61 @@ test "each row with a note becomes its own line, alone or in a list" (
   pasted = rows.map(row => Line { text: row.addresses.text, note: row.note.text })
   expect shown_lines(tab, section)
     == if is_into_empty { kept + pasted } else { kept[..1] + pasted + kept[1..] }
+}
+
+test "each mistake in a block has its own message, and no fix is offered" {
+  (text, note, message) = each(
+    ("198.18.0.0", "", "Add a slash and a length. A single address is /32."),
+    ("2001:db8::/129", "", "An IPv6 length is a plain number from 0 to 128."),
+    ("198.18.0.0 - 2001:db8::", "", "One end is IPv4, and the other is IPv6."),
+    ("198.18.0.0 -", "", "An address is missing."),
+    ("", "North", "This line has a note, but no addresses."),
+  )
+
+  tab = open_saved(form_with_one_range())
+  tab.type("Block 1", text)
+  tab.type("Note on block 1", note)
+  expect badges(tab) == ["Draft: 1 thing to fix"]
+  expect tab.texts(css(".line-held .complaint")) == [message]
+  expect tab.count(css(".complaint button")) == 0
+}
+
+test "a note's draft and its caution each have their own idea of where an address ends" {
+  caution = "The note on block 1 names 2001:db8::1/128, but a note withholds nothing."
+  tab = open_saved(form_with_one_range())
+  tab.click("Add a block")
+  tab.type("Block 2", "2001:db8::/32")
+  for note in ["198.18.9.0é", "198.18.9.0以外"] {
+    tab.type("Note on block 1", note)
+    expect badges(tab) == ["Draft: 1 thing to fix"]
+    expect tab.texts(css(".complaint")) == [note_advice]
+  }
+
+  tab.type("Note on block 1", "see 198.18.9.0é")
+  expect badges(tab) == ["Ready to sign"]
+  for note in ["2001:db8::1.5", "2001:db8::1:12345"] {
+    tab.type("Note on block 1", note)
+    expect badges(tab) == ["Ready to sign", "1 caution"] and tab.texts(css(".caution")) == [caution]
+  }
+}
+
+test "a row that's pasted over a selected block goes below it" {
+  tab = open_saved(form_with_one_range())
+  tab.press_in("Block 1", "ctrl+a")
+  tab.paste("Block 1", "198.18.0.0 - 198.18.7.255\tNorth")
+  expect shown_lines(tab, :held)
+    == [Line { text: "198.18.0.0/20" }, Line { text: "198.18.0.0 - 198.18.7.255", note: "North" }]
+  expect badges(tab) == ["Ready to sign", "1 caution"]
+  expect tab.texts(css(".caution"))
+    == ["198.18.0.0/21 overlaps 198.18.0.0/20. What they share counts once."]
+  expect printed_prefixes(tab)
+    == ["198.18.0.0/22", "198.18.4.0/24", "198.18.6.0/23", "198.18.8.0/21"]
+}
+
+test "a × leaves the focus on its list's Add button, even if a second click hits the next ×" {
+  tab = open_saved(loa_17())
+  (button, is_double) =
+    each(("Remove range 1", false), ("Remove range 2", false), ("Remove range 1", true))
+  if is_double { tab.double_click(button) } else { tab.click(button) }
+  expect tab.count(css(".line-withheld")) == 1 and tab.is_focused("Add a range")
 }

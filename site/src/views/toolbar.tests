@@ -20,6 +20,12 @@ test "the stamp stays until the last mistake is fixed" {
   ]
 }
 
+test "with no blocks, the first thing to fix is at the button that adds one" {
+  tab = open_tab("/")
+  for button in ["Remove block 2", "Remove block 1", "Draft: 1 thing to fix"] { tab.click(button) }
+  expect tab.is_focused("Add a block")
+}
+
 test "a reload keeps a mistake just as it was typed" {
   tab = open_tab("/")
   tab.type("Block 1", "198.18.1.0/20")

@@ -1,7 +1,27 @@
 import test_tabs { BrowserTab, css, open_tab, role }
-import ./helpers { open_r2 }
+import ../rules/helpers as rule_helpers { form_with_one_range }
+import ./helpers { open_r2, open_saved }
 
 with test_tabs
+
+test "with no trial typed, it offers a block, the last entry and a piece of the first" {
+  tab = open_saved(form_with_one_range())
+  expect tab.texts(css(".examples button")) == ["198.18.0.0/20", "198.18.8.0/21", "198.18.2.0/23"]
+  (example, decision) = each(
+    ("198.18.0.0/20", "Excluded by clause 6.1"),
+    ("198.18.8.0/21", "Permitted by clause 7.4"),
+    ("198.18.2.0/23", "Permitted by clause 7.1"),
+  )
+
+  tab.click(role(:button, example))
+  expect tab.texts(css(".decision strong")) == [decision]
+}
+
+test "with no block, it has nothing to offer" {
+  tab = open_saved(form_with_one_range())
+  tab.click("Remove block 1")
+  expect tab.texts(css(".answer")) == ["List a block, and then try a route against it."]
+}
 
 test "a permitted route cites its entry, and is marked on its own ruler" {
   tab = open_tab("/")
