@@ -1,7 +1,7 @@
 // Nothing that she has written is lost without her knowing.
 import test_tabs { BrowserTab, open_tab, role }
 import ./rules/samples { Sample }
-import ./views/helpers { listed, open_letter, paper, add_sample }
+import ./views/helpers { add_sample, listed, open_letter, paper }
 
 with test_tabs
 
@@ -46,7 +46,7 @@ test "Undo and Redo pass through the letter as it was each time that she left a 
   }
 }
 
-test "her letter outlasts a click on a sample and a reload" {
+test "a letter and the sample that she adds beside it both outlast a reload" {
   tab = open_tab("/")
   tab.type("Holder", "Tarn")
   add_sample(tab, :island)
@@ -56,7 +56,7 @@ test "her letter outlasts a click on a sample and a reload" {
   expect tab.value("Holder") == "Tarn"
 }
 
-test "whatever she has changed stays saved when she starts from a sample" {
+test "adding a sample leaves her letter as she saved it" {
   set_time_limit(120s)
   tab = open_tab("/")
   match each(0..5) {
@@ -79,7 +79,7 @@ test "whatever she has changed stays saved when she starts from a sample" {
   expect paper(tab) == printed
 }
 
-test "she can go from one untouched sample to another without being asked" {
+test "each sample opens as soon as she starts from it" {
   tab = open_tab("/")
   for (sample, block) in [
     (Sample.island, "198.19.64.0/22"),

@@ -2,7 +2,7 @@
 import json
 import random
 import test_tabs { open_tab }
-import ./rules/helpers as rule_helpers { r1 }
+import ./rules/helpers as rule_helpers { form_in_force }
 import ./views/helpers { delete_letter, listed, open_letter, open_saved }
 
 with test_tabs
@@ -20,8 +20,9 @@ test "nothing done to one letter, in either tab, changes or loses another" {
 
   // A session takes seconds, so there are a few long ones, and not hundreds that are generated.
   var dice = random.new(each(1, 2, 3, 4))
-  tabs = [open_saved(r1()), open_tab("/")]
-  var model: List<Kept> = [Kept { id: -1, carrier: r1().carrier.name }], open_ids = [-1, -1]
+  tabs = [open_saved(form_in_force()), open_tab("/")]
+  var model: List<Kept> = [Kept { id: -1, carrier: form_in_force().carrier.name }]
+  var open_ids = [-1, -1]
   for id in 0..40 {
     side = dice.below(2)
     tab = tabs[side]
@@ -76,7 +77,7 @@ test "nothing done to one letter, in either tab, changes or loses another" {
 
 test "adding a letter doesn't overwrite the first, even if this tab hasn't heard of it or read it" {
   tab = open_tab("/")
-  (text, is_heard) = each((json.encode(r1()), false), ("not a letter", true))
+  (text, is_heard) = each((json.encode(form_in_force()), false), ("not a letter", true))
   tab.store(:local, "letter", text, is_heard: is_heard)
   tab.click("For another carrier")
   expect tab.stored(:local, "letter") == text and listed(tab).size == 2

@@ -140,7 +140,7 @@ test "no two marks hide what a note names" {
 
 // What each caution says that the note names.
 fn named_by(section: Section, note: Str) -> List<Text> {
-  var form = helpers.loa_17()
+  var form = helpers.form_with_two_ranges()
   form.held.push(Line { text: "2001:db8::/32" })
   form.lines(section)[0].note = note
   letter = Letter(form)
@@ -167,8 +167,8 @@ test named_by {
 }
 
 fn gap_cautions(earlier_ends: Str, is_open_ended: Bool, starts: Str) -> List<Text> {
-  earlier = Form { ..helpers.r1(), ends: earlier_ends, is_open_ended }
-  form = Form { ..helpers.r1(), starts, is_open_ended: true }
+  earlier = Form { ..helpers.form_in_force(), ends: earlier_ends, is_open_ended }
+  form = Form { ..helpers.form_in_force(), starts, is_open_ended: true }
   cautions(Letter(form, earlier: earlier), helpers.today).map(
     it => it.message.replace("Neither this letter nor the one that it replaces is in force ", "")
   )

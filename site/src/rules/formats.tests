@@ -34,7 +34,8 @@ expect lines_of(:text).filter(line => line.starts_with("  ")) == [
 ]
 
 test "the plain text has every clause's wording under its heading" {
-  letter = Letter(form_of(["198.18.0.0/22"], []), earlier: each(none, some(helpers.r1())))
+  letter =
+    Letter(form_of(["198.18.0.0/22"], []), earlier: each(none, some(helpers.form_in_force())))
   text = plain_text(letter)
   for at, clause in clauses(letter) {
     expect text.contains("\n{at + 1}. {clause.title.upper_ascii()}\n{wording(letter, clause)}")
@@ -52,7 +53,7 @@ test "an IPv6 filter has the IPv6 limit" {
 }
 
 test "the plain text has clause 9's empty lists, and a sentence for each changed term" {
-  earlier = helpers.r1()
+  earlier = helpers.form_in_force()
   var form = copy earlier
   form.origin = :carrier
   form.limits.ipv4 = 25
@@ -67,6 +68,6 @@ test "the plain text has clause 9's empty lists, and a sentence for each changed
   ]
 }
 
-expect plain_text(Letter(helpers.loa_17())).contains(
+expect plain_text(Letter(helpers.form_with_two_ranges())).contains(
   "I am authorized to sign for Holder Net this letter to Carrier Net, dated 8 January 2027 (reference LOA 17)."
 )

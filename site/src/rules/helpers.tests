@@ -25,7 +25,7 @@ pub fn form_of(held: [Str], withheld: [Str]) -> Form {
 }
 
 // A finished letter that has been in force for nine months when a page test begins.
-pub fn r1() -> Form {
+pub fn form_in_force() -> Form {
   Form {
     ..form_of(["198.18.0.0/20"], ["198.18.12.0/23"]),
     reference: "R1",
@@ -35,17 +35,6 @@ pub fn r1() -> Form {
   }
 }
 
-// A finished letter that withholds two ranges, each with a note.
-pub fn loa_17() -> Form {
-  var form = form_of(["198.18.0.0/20"], ["198.18.5.0/24", "198.18.12.0/23"])
-  form.holder.name = "Holder Net"
-  form.carrier.name = "Carrier Net"
-  form.reference = "LOA 17"
-  form.withheld[0].note = "County hospital"
-  form.withheld[1].note = "School district"
-  form
-}
-
 // A finished letter that holds one block, and withholds one range from it.
 pub fn form_with_one_range() -> Form {
   var form = form_of(["198.18.0.0/20"], ["198.18.5.0/24"])
@@ -53,4 +42,15 @@ pub fn form_with_one_range() -> Form {
   form.carrier.name = "Carrier Net"
   form.reference = "LOA 17"
   form
+}
+
+// The same letter with a second range, and a note on each.
+pub fn form_with_two_ranges() -> Form {
+  Form {
+    ..form_with_one_range(),
+    withheld: [
+      Line { text: "198.18.5.0/24", note: "County hospital" },
+      Line { text: "198.18.12.0/23", note: "School district" },
+    ],
+  }
 }

@@ -167,9 +167,9 @@ test "nor is a note that only looks like an address at first" {
 }
 
 fn replacement_spots(earlier_reference: Str, reference: Str, carrier_asn: Str) -> List<Spot> {
-  var form = Form { ..helpers.r1(), reference }
+  var form = Form { ..helpers.form_in_force(), reference }
   form.carrier.asn = carrier_asn
-  letter = Letter(form, earlier: Form { ..helpers.r1(), reference: earlier_reference })
+  letter = Letter(form, earlier: Form { ..helpers.form_in_force(), reference: earlier_reference })
   letter.problems.map(problem => problem.spot)
 }
 

@@ -1,8 +1,8 @@
 import ./form { Form }
-import ./helpers { r1 }
+import ./helpers { form_in_force }
 
 test "whatever she has typed is read back from its file" (form: Form, is_replacement: Bool) {
-  saved = SavedLetter { form, earlier: if is_replacement { r1() } else { none } }
+  saved = SavedLetter { form, earlier: if is_replacement { form_in_force() } else { none } }
   expect read_file(file_text(saved)) == saved
 }
 
@@ -41,11 +41,11 @@ test "a file with a field that's missing, repeated, unknown or out of range is r
 expect read_file(each("", "\{}", "null", "[]", `{"form": {}}`, "[".repeat(100_000))) is none
 
 test "a file that's cut short anywhere is refused" {
-  text = file_text(SavedLetter { form: r1(), earlier: r1() })
+  text = file_text(SavedLetter { form: form_in_force(), earlier: form_in_force() })
   for size in 0..text.size { expect read_file(text[..size]) is none }
 }
 
 test "a file whose earlier letter is a draft is refused" {
   earlier = helpers.form_of(["198.18.1.0/20"], [])
-  expect read_file(file_text(SavedLetter { form: r1(), earlier })) is none
+  expect read_file(file_text(SavedLetter { form: form_in_force(), earlier })) is none
 }

@@ -1,5 +1,5 @@
 import ./form { Form, Line }
-import ./helpers { form_of, grant_of, loa_17, today }
+import ./helpers { form_of, form_with_two_ranges, grant_of, today }
 import ./samples { Sample }
 
 test "the schedule says how each prefix may be announced" {
@@ -65,14 +65,14 @@ test "an IPv6 entry is measured in its own units, against its own limit" {
 }
 
 test "clause 9 has no parentheses if the earlier letter had no reference" {
-  earlier = Form { ..helpers.r1(), reference: each("", " ", "\u{200b}") }
-  expect wording(Letter(helpers.r1(), earlier: earlier), :replaced)
+  earlier = Form { ..helpers.form_in_force(), reference: each("", " ", "\u{200b}") }
+  expect wording(Letter(helpers.form_in_force(), earlier: earlier), :replaced)
     == "From its first day, this letter replaces and revokes the letter dated 1 June 2026."
 }
 
 test "an origin has changed just if its number has" {
-  earlier = Letter(helpers.r1())
-  var form = helpers.r1()
+  earlier = Letter(helpers.form_in_force())
+  var form = helpers.form_in_force()
   form.holder.asn = "64500"
   expect changed_terms(earlier, Letter(form)) == []
   form.holder.asn = "64501"
@@ -82,7 +82,7 @@ test "an origin has changed just if its number has" {
 }
 
 test "the signature's sentence has no parentheses if there's no reference" {
-  form = Form { ..loa_17(), reference: each("", " ", "\u{200b}") }
+  form = Form { ..form_with_two_ranges(), reference: each("", " ", "\u{200b}") }
   expect wording(Letter(form), :signature)
     == "I am authorized to sign for Holder Net this letter to Carrier Net, dated 8 January 2027."
 }
@@ -93,7 +93,10 @@ test "a draft's signature shows what's missing" {
 }
 
 test "a replacement's signature has its own date and reference" {
-  letter = Letter(Form { ..loa_17(), issued: "2027-03-01", reference: "LOA 18" }, earlier: loa_17())
+  letter = Letter(
+    Form { ..form_with_two_ranges(), issued: "2027-03-01", reference: "LOA 18" },
+    earlier: form_with_two_ranges(),
+  )
   expect Clause.signature.number_in(letter) == 10
   expect wording(letter, :signature).ends_with("dated 1 March 2027 (reference LOA 18).")
   expect wording(letter, :replaced).ends_with("dated 8 January 2027 (reference LOA 17).")

@@ -1,5 +1,5 @@
 import test_tabs { BrowserTab, css }
-import ./helpers { changes, open_r2 }
+import ./helpers { changes, open_replacement }
 
 with test_tabs
 
@@ -10,10 +10,12 @@ fn add_line(tab: BrowserTab, button: Str, label: Str, text: Str) {
   tab.type(label, text)
 }
 
-test "a fresh replacement changes nothing" { expect changes(open_r2()) == ["None", "None", "None"] }
+test "a fresh replacement changes nothing" {
+  expect changes(open_replacement()) == ["None", "None", "None"]
+}
 
 test "a moved range is withdrawn from one entry and added to another, in the plain text too" {
-  tab = open_r2()
+  tab = open_replacement()
   tab.type("Range 1", "198.18.5.0/24")
   expect tab.texts(css("#clause-9 dt")) == ["Withdrawn", "Added", "No longer whole"]
   expect changes(tab) == ["198.18.5.0/24", "198.18.12.0/23", "{must_stop} 198.18.0.0/21"]
@@ -33,7 +35,7 @@ test "a moved range is withdrawn from one entry and added to another, in the pla
 }
 
 test "leftovers that are too small are withdrawn too, until she allows them" {
-  tab = open_r2()
+  tab = open_replacement()
   add_line(tab, "Add a range", "Range 2", "198.18.5.64/29")
   expect changes(tab) == ["198.18.5.0/24", "None", "{must_stop} 198.18.0.0/21"]
   tab.click("Allow IPv4 down to /29")
@@ -46,14 +48,14 @@ test "leftovers that are too small are withdrawn too, until she allows them" {
 }
 
 test "a stricter limit withdraws the entries that it makes too small" {
-  tab = open_r2()
+  tab = open_replacement()
   tab.type("Smallest in IPv4", "22")
   expect changes(tab)
     == ["198.18.14.0/23", "None", "None", "The smallest piece in IPv4 changes from /24 to /22."]
 }
 
 test "a block that's only split changes nothing, but a new one and a new origin do" {
-  tab = open_r2()
+  tab = open_replacement()
   tab.type("Block 1", "198.18.0.0/21")
   add_line(tab, "Add a block", "Block 2", "198.18.8.0/21")
   add_line(tab, "Add a block", "Block 3", "2001:db8::/32")
@@ -64,7 +66,7 @@ test "a block that's only split changes nothing, but a new one and a new origin 
 }
 
 test "the clause follows her edits on a draft too" {
-  tab = open_r2()
+  tab = open_replacement()
   tab.type("Block 1", "198.18.1.0/20")
   expect changes(tab) == ["198.18.0.0/21 198.18.8.0/22 198.18.14.0/23", "None", "None"]
 }

@@ -1,6 +1,6 @@
 import test_tabs { BrowserTab, css, open_tab }
 import ../rules/helpers as rule_helpers { form_of, form_with_one_range }
-import ./helpers { open_r2, open_saved, open_with }
+import ./helpers { open_replacement, open_saved, open_with }
 
 with test_tabs
 
@@ -66,7 +66,7 @@ test "she's told if the saved letter can't be read" {
 }
 
 test "days between the earlier letter and its replacement get one caution" {
-  tab = open_r2()
+  tab = open_replacement()
   tab.type("Last day", "2028-05-31")
   tab.type("First day", "2027-06-01")
   expect tab.texts(css(".readiness .badge")) == ["Ready to sign"]

@@ -1,7 +1,7 @@
 import json
 import test_tabs { BrowserTab, css, open_blank_tab, open_tab }
 import ../rules/form { Form, Line, Section }
-import ../rules/helpers as rule_helpers { r1 }
+import ../rules/helpers as rule_helpers { form_in_force }
 import ../rules/samples { Sample }
 
 // Opens the first sample, cut down to one block and one range.
@@ -56,9 +56,9 @@ pub fn delete_letter(tab: BrowserTab) {
   for target in ["Delete", "Delete it"] { tab.click(target) }
 }
 
-// Opens a fresh replacement of R1, which has the reference R2.
-pub fn open_r2() -> BrowserTab {
-  tab = open_saved(r1())
+// Opens a replacement of `form_in_force`, in which she has only typed a new reference.
+pub fn open_replacement() -> BrowserTab {
+  tab = open_saved(form_in_force())
   tab.click("Replace this letter")
   tab.type("Reference", "R2")
   tab

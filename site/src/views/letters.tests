@@ -1,8 +1,8 @@
 import test_tabs { BrowserTab, css, open_tab, role, wait }
 import ../rules/form { Form }
-import ../rules/helpers as rule_helpers { form_of, form_with_one_range, r1 }
+import ../rules/helpers as rule_helpers { form_in_force, form_of, form_with_one_range }
 import ./helpers {
-  add_sample, changes, delete_letter, listed, open_letter, open_r2, open_saved, paper,
+  add_sample, changes, delete_letter, listed, open_letter, open_replacement, open_saved, paper,
   printed_prefixes,
 }
 
@@ -34,7 +34,7 @@ test "a reload keeps the same letter open, and a new tab opens the first" {
 }
 
 test "a copy for another carrier needs just that carrier's name and AS number" {
-  tab = open_saved(r1())
+  tab = open_saved(form_in_force())
   expect listed(tab) == ["Longwater Transit R1 · 1 June 2026"]
   tab.click("For another carrier")
   expect listed(tab)[1] == "No carrier No reference · 1 June 2026 Draft"
@@ -47,7 +47,7 @@ test "a copy for another carrier needs just that carrier's name and AS number" {
 }
 
 test "two letters are edited in turn, each in its own tab, and Undo takes back just one edit" {
-  first = open_saved(r1())
+  first = open_saved(form_in_force())
   second = open_tab("/")
   second.click("For another carrier")
   for (label, text) in [("Holder", "Tarn"), ("Signed by", "Ada")] {
@@ -63,7 +63,7 @@ test "two letters are edited in turn, each in its own tab, and Undo takes back j
 }
 
 test "deleting asks first, and a deleted letter stays deleted" {
-  tab = open_saved(r1())
+  tab = open_saved(form_in_force())
   add_sample(tab, :island)
   both = listed(tab)
   number = each(1, 2)
@@ -97,7 +97,7 @@ test "deleting the last letter leaves a blank one" {
 }
 
 test "agreeing to delete a letter that another tab has just deleted takes no other" {
-  (first, second) = (open_saved(r1()), open_tab("/"))
+  (first, second) = (open_saved(form_in_force()), open_tab("/"))
   add_sample(first, :island)
   number = each(1, 2)
   kept = listed(first)[2 - number]
@@ -109,7 +109,7 @@ test "agreeing to delete a letter that another tab has just deleted takes no oth
 }
 
 test "a replacement is a draft until it has a new reference, and while it's to another carrier" {
-  tab = open_saved(r1())
+  tab = open_saved(form_in_force())
   tab.click("Replace this letter")
   expect listed(tab)
     == ["Longwater Transit R1 · 1 June 2026", "Longwater Transit No reference · 1 March 2027 Draft"]
@@ -140,7 +140,7 @@ test "a replacement is a draft until it has a new reference, and while it's to a
 }
 
 test "a replacement's copy for another carrier replaces nothing" {
-  tab = open_r2()
+  tab = open_replacement()
   tab.click("For another carrier")
   expect tab.texts(css("#clause-9 h3")) == ["9 Signature"] and tab.count(css("#clause-10")) == 0
   expect tab.is_visible("Draft: 2 things to fix") and not tab.is_visible("Show clause 10")
@@ -157,7 +157,7 @@ fn choose_file(tab: BrowserTab, contents: [u8]) {
 }
 
 test "a replacement remembers the earlier letter as it stood, in its file too" {
-  tab = open_r2()
+  tab = open_replacement()
   tab.type("Range 1", "198.18.5.0/24")
   printed = paper(tab)
   open_letter(tab, 1)
@@ -176,7 +176,7 @@ test "a replacement remembers the earlier letter as it stood, in its file too" {
 }
 
 test "a replacement goes by a block's addresses, and its file keeps how they were typed" {
-  tab = open_saved(Form { ..r1(), withheld: [] })
+  tab = open_saved(Form { ..form_in_force(), withheld: [] })
   tab.click("Replace this letter")
   tab.type("Reference", "R2")
   tab.type("Block 1", "198.18.0.0 - 198.18.15.255")

@@ -1,6 +1,6 @@
 import test_tabs { BrowserTab, css, open_tab, role, wait }
 import ../rules/form { Form, Line, Section }
-import ../rules/helpers as rule_helpers { form_of, form_with_one_range, loa_17 }
+import ../rules/helpers as rule_helpers { form_of, form_with_one_range, form_with_two_ranges }
 import ./helpers { is_stamped, open_saved, open_with, paper, printed_prefixes, shown_lines }
 
 with test_tabs
@@ -163,12 +163,12 @@ test "removing a line leaves the others as they were" {
 }
 
 test "a double click removes one range, and one Undo brings it back" {
-  tab = open_saved(loa_17())
+  tab = open_saved(form_with_two_ranges())
   tab.double_click("Remove range 1")
   expect tab.texts(css("#clause-6 .addresses")) == ["198.18.12.0/23"]
   expect printed_prefixes(tab) == ["198.18.0.0/21", "198.18.8.0/22", "198.18.14.0/23"]
   tab.click("Undo")
-  expect shown_lines(tab, :withheld) == loa_17().withheld
+  expect shown_lines(tab, :withheld) == form_with_two_ranges().withheld
   for _ in 0..2 {
     wait(1s)
     tab.click("Remove range 1")
@@ -415,7 +415,7 @@ test "a row that's pasted over a selected block goes below it" {
 }
 
 test "a × leaves the focus on its list's Add button, even if a second click hits the next ×" {
-  tab = open_saved(loa_17())
+  tab = open_saved(form_with_two_ranges())
   (button, is_double) =
     each(("Remove range 1", false), ("Remove range 2", false), ("Remove range 1", true))
   if is_double { tab.double_click(button) } else { tab.click(button) }

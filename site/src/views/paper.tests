@@ -2,7 +2,7 @@
 import test_tabs { BrowserTab, css }
 import ../rules/form { Line }
 import ../rules/grant { Limits }
-import ../rules/helpers as rule_helpers { form_of, loa_17 }
+import ../rules/helpers as rule_helpers { form_of, form_with_two_ranges }
 import ./helpers { open_saved, printed_prefixes }
 
 with test_tabs
@@ -176,7 +176,7 @@ test "a long item number on a ruler is whole or left out, and those that fit sta
 }
 
 test "the box that she signs names the letter" {
-  tab = open_saved(loa_17())
+  tab = open_saved(form_with_two_ranges())
   tab.click("Remove range 2")
   show_on(tab, :a4)
   expect tab.texts(css(".clause:has(.sign-here) .wording")) == [

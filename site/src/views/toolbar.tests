@@ -33,7 +33,7 @@ test "a reload keeps a mistake just as it was typed" {
   expect tab.value("Block 1") == "198.18.1.0/20" and is_stamped(tab)
 }
 
-test "Undo takes back each burst of typing, even after a fresh start" {
+test "Undo takes back each burst of typing, even after she has opened another letter" {
   tab = open_tab("/")
   for text in ["T", "Ta", "Tarn"] { tab.type("Holder", text) }
   for text in ["192.0", "192.0.2.0/24"] { tab.type("Block 1", text) }

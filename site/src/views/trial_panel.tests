@@ -1,6 +1,6 @@
 import test_tabs { BrowserTab, css, open_tab, role }
 import ../rules/helpers as rule_helpers { form_with_one_range }
-import ./helpers { open_r2, open_saved }
+import ./helpers { open_replacement, open_saved }
 
 with test_tabs
 
@@ -122,7 +122,7 @@ const was_permitted = "The earlier letter permitted this."
 const was_excluded = "The earlier letter excluded this."
 
 test "a trial says where the earlier letter would answer the other way" {
-  tab = open_r2()
+  tab = open_replacement()
   tab.type("Range 1", "198.18.5.0/24")
   expect tried(tab, route, "198.18.0.0/21") == ["Excluded by clause 6.1", was_permitted]
   expect tried(tab, route, "198.18.8.0/21") == ["Permitted by clause 7.4", was_excluded]
@@ -131,7 +131,7 @@ test "a trial says where the earlier letter would answer the other way" {
 }
 
 test "the earlier letter goes by its own limits, origin and term" {
-  tab = open_r2()
+  tab = open_replacement()
   tab.type("Smallest in IPv4", "22")
   expect tried(tab, route, "198.18.1.0/24") == ["Excluded by clause 8", was_permitted]
   tab.type(route, "198.18.0.0/22")

@@ -1,7 +1,7 @@
 // Undo and Redo from the keyboard. test/undo.mjs also tries the browser's own.
 import test_tabs { BrowserTab, css }
 import ../rules/form { Line }
-import ../rules/helpers as rule_helpers { loa_17 }
+import ../rules/helpers as rule_helpers { form_with_two_ranges }
 import ./helpers { open_saved, paper, shown_lines }
 
 with test_tabs
@@ -18,7 +18,7 @@ fn clear(tab: BrowserTab, field: Str) {
 }
 
 test "Ctrl+Z takes back a pasted list, and not the range before it" {
-  tab = open_saved(loa_17())
+  tab = open_saved(form_with_two_ranges())
   for (field, rows) in [
     ("Range 3", "198.18.9.0/24"),
     ("Range 4", "198.18.10.0/24\n198.18.11.0/24"),
@@ -43,18 +43,19 @@ test "Ctrl+Z takes back a pasted list, and not the range before it" {
 }
 
 test "Ctrl+Z brings back a removed line, and leaves the next one's note alone" {
-  tab = open_saved(loa_17())
+  tab = open_saved(form_with_two_ranges())
   printed = paper(tab)
   clear(tab, "Note on range 1")
   tab.click("Remove range 1")
   tab.press("ctrl+z")
-  expect shown_lines(tab, :withheld) == [Line { text: "198.18.5.0/24" }, loa_17().withheld[1]]
+  expect shown_lines(tab, :withheld)
+    == [Line { text: "198.18.5.0/24" }, form_with_two_ranges().withheld[1]]
   tab.press("ctrl+z")
-  expect shown_lines(tab, :withheld) == loa_17().withheld and paper(tab) == printed
+  expect shown_lines(tab, :withheld) == form_with_two_ranges().withheld and paper(tab) == printed
 }
 
 test "Ctrl+Z doesn't repeat what the Undo button has done" {
-  tab = open_saved(loa_17())
+  tab = open_saved(form_with_two_ranges())
   printed = paper(tab)
   clear(tab, "Range 1")
   tab.click("Undo")
@@ -64,7 +65,7 @@ test "Ctrl+Z doesn't repeat what the Undo button has done" {
 
 test "Ctrl+Z takes back a pasted block, but nothing from the trial's field" {
   set_time_limit(120s)
-  tab = open_saved(loa_17())
+  tab = open_saved(form_with_two_ranges())
   tab.click("Add a range")
   tab.type("Range 3", "198.18.9.0/24")
   tab.click("Add a block")
@@ -79,7 +80,7 @@ test "Ctrl+Z takes back a pasted block, but nothing from the trial's field" {
 }
 
 test "the trial's field still undoes its own typing" {
-  tab = open_saved(loa_17())
+  tab = open_saved(form_with_two_ranges())
   tab.type("Holder", "Tarn")
   tab.paste("Try an announcement", "198.18.8.0/24")
   expect tab.texts(css(".decision strong")) == ["Permitted by clause 7.4"]
