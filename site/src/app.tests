@@ -1,6 +1,6 @@
 import test_tabs { BrowserTab, css, open_tab, wait }
 import ./rules/helpers as rule_helpers { form_with_one_range }
-import ./views/helpers { open_saved }
+import ./views/helpers { add_sample, open_saved }
 
 with test_tabs
 
@@ -84,8 +84,7 @@ test "clicking and typing at random never breaks the page" {
 
 test "two blocks that make one prefix each say that they're part of it" {
   tab = open_tab("/")
-  tab.click("Start from")
-  tab.click("An island co-op with an awkward range")
+  add_sample(tab, :island)
   expect tab.texts(css("#block-2 .stretch, #block-3 .stretch"))
     == ["7.7 part of /22", "7.7 part of /22"]
   expect tab.texts(css(".legend li"))

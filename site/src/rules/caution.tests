@@ -1,5 +1,5 @@
 import ./form { Form, Line, Section }
-import ./helpers { form_of }
+import ./helpers { Dash, form_of }
 import ./model { Gap, Sketch, net_around, width_of }
 
 fn messages(held: [Str], withheld: [Str], day: Date = helpers.today) -> List<Text> {
@@ -94,13 +94,6 @@ fn marks() -> List<Text> {
   }
 
   found
-}
-
-table Dash | text: Str {
-  hyphen   | "-"
-  en_dash  | "–"
-  spaced   | " - "
-  wide     | "\u{a0}–\t "
 }
 
 test "whatever marks are around it, what a note names gets a caution just if clause 7 has any" (

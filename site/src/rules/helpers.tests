@@ -6,6 +6,15 @@ import ./samples { Sample }
 
 pub const today = Date { year: 2027, month: 1, day: 8 }
 
+// What may stand between a first and a last address.
+pub table Dash | text: Str {
+  hyphen       | "-"
+  en_dash      | "–"
+  spaced       | " - "
+  from_emails  | "\u{a0}–\u{a0}"
+  wide         | "\u{a0}–\t "
+}
+
 // Each text is a list with spaces between its items.
 pub fn grant_of(held: Str, withheld: Str, limits: Limits = Limits {}) -> Grant {
   Grant(

@@ -1,3 +1,4 @@
+import ./helpers { Dash }
 import ./model { Gap, net_around, width_of }
 
 expect read_prefix(" 128.0.0.0/2 ") == Prefix { family: :ipv4, bits: [true, false] }
@@ -35,13 +36,6 @@ expect range_text(read_range("192.0.2.0 – 192.0.2.127")) == "192.0.2.0/25"
 
 expect read_range("192.0.2.10 - 192.0.2.20").pieces().map(prefix_text)
   == ["192.0.2.10/31", "192.0.2.12/30", "192.0.2.16/30", "192.0.2.20/32"]
-
-table Dash    | text: Str {
-  hyphen      | "-"
-  en_dash     | "–"
-  spaced      | " - "
-  from_emails | "\u{a0}–\u{a0}"
-}
 
 test "a range has the ends that were typed, if they're in order" (a: Addr, b: Addr, dash: Dash) {
   text = "{a}{dash.text}{b}"

@@ -1,9 +1,7 @@
 import test_tabs { BrowserTab, css }
-import ./helpers { changes, open_replacement }
+import ./helpers { changes, must_stop, open_replacement }
 
 with test_tabs
-
-const must_stop = "The Carrier must stop announcing each aggregate listed here."
 
 fn add_line(tab: BrowserTab, button: Str, label: Str, text: Str) {
   tab.click(button)

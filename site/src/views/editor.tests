@@ -1,6 +1,6 @@
 import test_tabs { BrowserTab, css, open_tab }
 import ../rules/helpers as rule_helpers { form_of, form_with_one_range }
-import ./helpers { open_replacement, open_saved, open_with }
+import ./helpers { badges, is_stamped, open_replacement, open_saved, open_with }
 
 with test_tabs
 
@@ -30,10 +30,10 @@ test "each field fills in its own place on the letter" {
 test "a missing last day makes a draft, and never a letter without an end" {
   tab = open_tab("/")
   tab.type("Last day", "")
-  expect tab.is_visible("Give a whole date.") and tab.is_visible(css(".stamp"))
+  expect tab.is_visible("Give a whole date.") and is_stamped(tab)
   expect tab.has_text(css("#clause-3"), "through ________")
   tab.click("In force until revoked")
-  expect not tab.is_visible(css(".stamp"))
+  expect not is_stamped(tab)
   expect tab.has_text(css("#clause-3"), "until the Holder revokes it")
 }
 
@@ -69,9 +69,9 @@ test "days between the earlier letter and its replacement get one caution" {
   tab = open_replacement()
   tab.type("Last day", "2028-05-31")
   tab.type("First day", "2027-06-01")
-  expect tab.texts(css(".readiness .badge")) == ["Ready to sign"]
+  expect badges(tab) == ["Ready to sign"]
   tab.type("First day", "2027-06-04")
-  expect tab.texts(css(".readiness .badge")) == ["Ready to sign", "1 caution"]
+  expect badges(tab) == ["Ready to sign", "1 caution"]
   expect tab.texts(css(".caution")) == [
     "Neither this letter nor the one that it replaces is in force from 1 June 2027 through 3 June 2027.",
   ]
@@ -131,7 +131,7 @@ test "a replacement's reference and carrier are each explained at their own fiel
   expect complaints(tab) == ["Reference", "Give the replacement a reference."]
   tab.type("Reference", "loa 17")
   tab.type("Carrier's AS", "AS64511")
-  expect tab.texts(css(".readiness .badge")) == ["Draft: 2 things to fix"]
+  expect badges(tab) == ["Draft: 2 things to fix"]
   expect complaints(tab) == [
     "Carrier's AS",
     "The earlier letter is to AS64510. A letter to one carrier can't revoke another's.",

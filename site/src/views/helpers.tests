@@ -30,9 +30,21 @@ pub fn shown_lines(tab: BrowserTab, section: Section) -> List<Line> {
 
 pub fn printed_prefixes(tab: BrowserTab) -> List<Text> { tab.texts(css("td.entry-prefix")) }
 
+// What the toolbar says of the letter, and then of any cautions.
+pub fn badges(tab: BrowserTab) -> List<Text> { tab.texts(css(".readiness .badge")) }
+
 pub fn is_stamped(tab: BrowserTab) -> Bool { tab.is_visible(css(".stamp")) }
 
 pub fn paper(tab: BrowserTab) -> List<Text> { tab.texts(css(".paper")) }
+
+// The verdict, and then anything that's said of the earlier letter.
+pub fn decision(tab: BrowserTab) -> List<Text> { tab.texts(css(".decision :is(strong, b)")) }
+
+// Types in one of the trial's fields, and reads the decision.
+pub fn tried(tab: BrowserTab, text: Str, field: Str = "Try an announcement") -> List<Text> {
+  tab.type(field, text)
+  decision(tab)
+}
 
 pub fn add_sample(tab: BrowserTab, sample: Sample) {
   for target in ["Start from", sample.title] { tab.click(target) }
@@ -66,3 +78,5 @@ pub fn open_replacement() -> BrowserTab {
 
 // Clause 9's three lists, and then its sentences.
 pub fn changes(tab: BrowserTab) -> List<Text> { tab.texts(css("#clause-9 :is(dd, .changed-term)")) }
+
+pub const must_stop = "The Carrier must stop announcing each aggregate listed here."

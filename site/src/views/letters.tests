@@ -2,8 +2,8 @@ import test_tabs { BrowserTab, css, open_tab, role, wait }
 import ../rules/form { Form }
 import ../rules/helpers as rule_helpers { form_in_force, form_of, form_with_one_range }
 import ./helpers {
-  add_sample, changes, delete_letter, listed, open_letter, open_replacement, open_saved, paper,
-  printed_prefixes,
+  add_sample, badges, changes, delete_letter, listed, must_stop, open_letter, open_replacement,
+  open_saved, paper, printed_prefixes,
 }
 
 with test_tabs
@@ -120,9 +120,9 @@ test "a replacement is a draft until it has a new reference, and while it's to a
   for target in ["Close", "Draft: 1 thing to fix"] { tab.click(target) }
   expect tab.is_focused("Reference")
   tab.type("Reference", " r1 ")
-  expect tab.texts(css(".readiness")) == ["Draft: 1 thing to fix"]
+  expect badges(tab) == ["Draft: 1 thing to fix"]
   tab.type("Reference", "R2")
-  expect tab.texts(css(".readiness")) == ["Ready to sign"] and tab.is_enabled("Replace this letter")
+  expect badges(tab) == ["Ready to sign"] and tab.is_enabled("Replace this letter")
   expect tab.texts(css("#clause-9 h3, #clause-9 .wording, #clause-10 h3")) == [
     "9 Letter replaced",
     "From its first day, this letter replaces and revokes the letter dated 1 June 2026 (reference R1).",
@@ -182,7 +182,6 @@ test "a replacement goes by a block's addresses, and its file keeps how they wer
   tab.type("Block 1", "198.18.0.0 - 198.18.15.255")
   expect changes(tab) == ["None", "None", "None"]
   tab.type("Block 1", "198.18.0.0 - 198.18.7.255")
-  must_stop = "The Carrier must stop announcing each aggregate listed here."
   expect changes(tab) == ["198.18.8.0/21", "None", "{must_stop} 198.18.0.0/20"]
 
   other = open_tab("/", browser: "other")

@@ -1,7 +1,9 @@
 import test_tabs { BrowserTab, css, open_tab, role, wait }
 import ../rules/form { Form, Line, Section }
 import ../rules/helpers as rule_helpers { form_of, form_with_one_range, form_with_two_ranges }
-import ./helpers { is_stamped, open_saved, open_with, paper, printed_prefixes, shown_lines }
+import ./helpers {
+  badges, is_stamped, open_saved, open_with, paper, printed_prefixes, shown_lines, tried,
+}
 
 with test_tabs
 
@@ -31,9 +33,6 @@ test "the letter owns up to a range that it couldn't withhold" {
   expect tab.texts(css("#clause-6 .unread"))
     == ["“198.18.1/24” can't be used as written, and isn't counted as withheld."]
 }
-
-// What the toolbar says of the letter, and then of any cautions.
-fn badges(tab: BrowserTab) -> List<Text> { tab.texts(css(".readiness .badge")) }
 
 const outside_advice =
   "This range is outside your blocks, so it withholds nothing. Correct it or remove it."
@@ -106,10 +105,8 @@ test "it gives the same letter, filters and answers, but a trial is still a pref
   (printed, copied) = (paper(tab), copies(tab))
   tab.type("Block 1", each("198.18.0.0-198.18.15.255", "198.18.0.0 – 198.18.15.255"))
   expect paper(tab) == printed and copies(tab) == copied
-  tab.type("Try an announcement", "198.18.8.0/22")
-  expect tab.texts(css(".decision strong")) == ["Permitted by clause 7.2"]
-  tab.type("Try an announcement", "198.18.16.0/24")
-  expect tab.texts(css(".decision strong")) == ["Excluded by clause 5"]
+  expect tried(tab, "198.18.8.0/22") == ["Permitted by clause 7.2"]
+  expect tried(tab, "198.18.16.0/24") == ["Excluded by clause 5"]
   tab.type("Try an announcement", "198.18.0.0 - 198.18.7.255")
   expect tab.count(css(".decision")) == 0
 }
@@ -243,8 +240,7 @@ test "a second range in a pasted row stays a note, and makes a draft until it ha
   expect badges(tab) == ["Draft: 1 thing to fix"] and is_stamped(tab)
   expect tab.texts(css(".line-withheld .complaint")) == [note_advice]
   expect shown_lines(tab, :withheld) == [Line { text: "198.18.5.0/24", note: "198.18.9.0/24" }]
-  tab.type("Try an announcement", "198.18.5.0/24")
-  expect tab.texts(css(".decision strong")) == ["Excluded by clause 6.1"]
+  expect tried(tab, "198.18.5.0/24") == ["Excluded by clause 6.1"]
 
   tab.type("Note on range 1", "")
   tab.click("Add a range")

@@ -3,7 +3,7 @@ import addr
 import test_tabs { css }
 import ../rules/helpers as rule_helpers { form_of }
 import ../rules/model { Scatter, extremes }
-import ./helpers { open_saved, printed_prefixes }
+import ./helpers { decision, open_saved, printed_prefixes }
 
 with test_tabs
 
@@ -13,7 +13,7 @@ test "each stretch's shading, label and trial answer agree, in both families" {
     form_of(["2001:db8::/47", "198.18.0.0/23"], ["2001:db8::/49", "oops", "198.18.1.128/25"])
   )
 
-  for (route, shading, label, decision) in [
+  for (route, shading, label, expected) in [
     ("2001:db8::/49", "withheld", "6.1", "Excluded by clause 6.1"),
     ("2001:db8:0:8000::/49", "too-small", "7.3", "Excluded by clause 8"),
     ("2001:db8:1::/48", "permitted", "7.4", "Permitted by clause 7.4"),
@@ -23,7 +23,7 @@ test "each stretch's shading, label and trial answer agree, in both families" {
   ] {
     expect tab.texts(css(".{shading}[aria-label='Try {route}'] b")) == [label]
     tab.click("Try {route}")
-    expect tab.texts(css(".decision strong")) == [decision]
+    expect decision(tab) == [expected]
   }
 
   expect tab.count(css(".stretch")) == 6

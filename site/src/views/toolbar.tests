@@ -1,12 +1,11 @@
 import test_tabs { css, open_tab }
-import ./helpers { is_stamped, open_letter, printed_prefixes }
+import ./helpers { add_sample, is_stamped, open_letter, printed_prefixes }
 
 with test_tabs
 
 test "the stamp stays until the last mistake is fixed" {
   tab = open_tab("/")
-  tab.click("Start from")
-  tab.click("A hurried draft with three mistakes")
+  add_sample(tab, :messy)
   tab.click("Draft: 3 things to fix")
   expect tab.is_focused("Block 2")
   tab.click("Use 198.18.32.0/22")
@@ -37,8 +36,7 @@ test "Undo takes back each burst of typing, even after she has opened another le
   tab = open_tab("/")
   for text in ["T", "Ta", "Tarn"] { tab.type("Holder", text) }
   for text in ["192.0", "192.0.2.0/24"] { tab.type("Block 1", text) }
-  tab.click("Start from")
-  tab.click("A blank letter")
+  add_sample(tab, :blank)
   expect tab.value("Holder") == ""
   open_letter(tab, 1)
   expect tab.value("Block 1") == "192.0.2.0/24"

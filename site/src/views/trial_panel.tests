@@ -1,20 +1,20 @@
-import test_tabs { BrowserTab, css, open_tab, role }
+import test_tabs { css, open_tab, role }
 import ../rules/helpers as rule_helpers { form_with_one_range }
-import ./helpers { open_replacement, open_saved }
+import ./helpers { decision, open_replacement, open_saved, tried }
 
 with test_tabs
 
 test "with no trial typed, it offers a block, the last entry and a piece of the first" {
   tab = open_saved(form_with_one_range())
   expect tab.texts(css(".examples button")) == ["198.18.0.0/20", "198.18.8.0/21", "198.18.2.0/23"]
-  (example, decision) = each(
+  (example, expected) = each(
     ("198.18.0.0/20", "Excluded by clause 6.1"),
     ("198.18.8.0/21", "Permitted by clause 7.4"),
     ("198.18.2.0/23", "Permitted by clause 7.1"),
   )
 
   tab.click(role(:button, example))
-  expect tab.texts(css(".decision strong")) == [decision]
+  expect decision(tab) == [expected]
 }
 
 test "with no block, it has nothing to offer" {
@@ -45,7 +45,7 @@ test "an exclusion quotes and highlights the clause as it's printed" {
   tab = open_tab("/")
   tab.type("Try an announcement", "198.18.9.0/24")
   tab.type(label, text)
-  expect tab.texts(css(".decision strong")) == ["Excluded by clause {number}"]
+  expect decision(tab) == ["Excluded by clause {number}"]
   expect tab.texts(css("blockquote"))
     == tab.texts(css("#clause-{number}.cited .wording")).map(words => "“{words}”")
 }
@@ -53,12 +53,12 @@ test "an exclusion quotes and highlights the clause as it's printed" {
 test "clicking the hatching tries it, and the answer follows later edits" {
   tab = open_tab("/")
   tab.click("Try 198.18.12.0/23")
-  expect tab.texts(css(".decision strong")) == ["Excluded by clause 6.2"]
+  expect decision(tab) == ["Excluded by clause 6.2"]
   expect tab.texts(css(".cited i")) == ["School district"]
   tab.click("Remove range 1")
-  expect tab.texts(css(".decision strong")) == ["Excluded by clause 6.1"]
+  expect decision(tab) == ["Excluded by clause 6.1"]
   tab.click("Remove range 1")
-  expect tab.texts(css(".decision strong")) == ["Permitted by clause 7.1"]
+  expect decision(tab) == ["Permitted by clause 7.1"]
 }
 
 test "a misaligned trial gets no verdict until it's fixed" {
@@ -66,7 +66,7 @@ test "a misaligned trial gets no verdict until it's fixed" {
   tab.type("Try an announcement", "198.18.6.0/22")
   expect tab.count(css(".decision, .cited, .marker")) == 0
   tab.click("Use 198.18.4.0/22")
-  expect tab.texts(css(".decision strong")) == ["Excluded by clause 6.1"]
+  expect decision(tab) == ["Excluded by clause 6.1"]
 }
 
 test "a draft's answer says that it may change" {
@@ -111,36 +111,29 @@ test "at each key, a route is only permitted if the day's field is empty or in t
   }
 }
 
-// The verdict, and then anything that's said of the earlier letter.
-fn tried(tab: BrowserTab, label: Str, text: Str) -> List<Text> {
-  tab.type(label, text)
-  tab.texts(css(".decision :is(strong, b)"))
-}
-
-const route = "Try an announcement"
 const was_permitted = "The earlier letter permitted this."
 const was_excluded = "The earlier letter excluded this."
 
 test "a trial says where the earlier letter would answer the other way" {
   tab = open_replacement()
   tab.type("Range 1", "198.18.5.0/24")
-  expect tried(tab, route, "198.18.0.0/21") == ["Excluded by clause 6.1", was_permitted]
-  expect tried(tab, route, "198.18.8.0/21") == ["Permitted by clause 7.4", was_excluded]
-  expect tried(tab, route, "198.18.0.0/22") == ["Permitted by clause 7.1"]
-  expect tried(tab, route, "198.18.0.0/20") == ["Excluded by clause 6.1"]
+  expect tried(tab, "198.18.0.0/21") == ["Excluded by clause 6.1", was_permitted]
+  expect tried(tab, "198.18.8.0/21") == ["Permitted by clause 7.4", was_excluded]
+  expect tried(tab, "198.18.0.0/22") == ["Permitted by clause 7.1"]
+  expect tried(tab, "198.18.0.0/20") == ["Excluded by clause 6.1"]
 }
 
 test "the earlier letter goes by its own limits, origin and term" {
   tab = open_replacement()
   tab.type("Smallest in IPv4", "22")
-  expect tried(tab, route, "198.18.1.0/24") == ["Excluded by clause 8", was_permitted]
-  tab.type(route, "198.18.0.0/22")
+  expect tried(tab, "198.18.1.0/24") == ["Excluded by clause 8", was_permitted]
+  tab.type("Try an announcement", "198.18.0.0/22")
   tab.type("Routes originate from", "carrier")
-  expect tried(tab, "From origin", "AS64500") == ["Excluded by clause 4", was_permitted]
-  expect tried(tab, "From origin", "AS64510") == ["Permitted by clause 7.1", was_excluded]
+  expect tried(tab, "AS64500", field: "From origin") == ["Excluded by clause 4", was_permitted]
+  expect tried(tab, "AS64510", field: "From origin") == ["Permitted by clause 7.1", was_excluded]
   tab.type("From origin", "")
   tab.type("Last day", "2028-05-31")
-  expect tried(tab, "On day", "2027-02-28") == ["Excluded by clause 3", was_permitted]
-  expect tried(tab, "On day", "2027-05-31") == ["Permitted by clause 7.1"]
-  expect tried(tab, "On day", "2027-06-01") == ["Permitted by clause 7.1", was_excluded]
+  expect tried(tab, "2027-02-28", field: "On day") == ["Excluded by clause 3", was_permitted]
+  expect tried(tab, "2027-05-31", field: "On day") == ["Permitted by clause 7.1"]
+  expect tried(tab, "2027-06-01", field: "On day") == ["Permitted by clause 7.1", was_excluded]
 }

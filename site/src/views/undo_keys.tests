@@ -1,17 +1,12 @@
 // Undo and Redo from the keyboard. test/undo.mjs also tries the browser's own.
-import test_tabs { BrowserTab, css }
+import test_tabs { BrowserTab }
 import ../rules/form { Line }
 import ../rules/helpers as rule_helpers { form_with_two_ranges }
-import ./helpers { open_saved, paper, shown_lines }
+import ./helpers { decision, open_saved, paper, shown_lines, tried }
 
 with test_tabs
 
 fn ranges(tab: BrowserTab) -> List<Text> { shown_lines(tab, :withheld).map(line => line.text) }
-
-fn decision_on(tab: BrowserTab, route: Str) -> List<Text> {
-  tab.type("Try an announcement", route)
-  tab.texts(css(".decision strong"))
-}
 
 fn clear(tab: BrowserTab, field: Str) {
   for key in ["ctrl+a", "backspace"] { tab.press_in(field, key) }
@@ -29,8 +24,8 @@ test "Ctrl+Z takes back a pasted list, and not the range before it" {
 
   tab.press("ctrl+z")
   expect ranges(tab) == ["198.18.5.0/24", "198.18.12.0/23", "198.18.9.0/24", ""]
-  expect decision_on(tab, "198.18.9.0/24") == ["Excluded by clause 6.3"]
-  expect decision_on(tab, "198.18.10.0/24") == ["Permitted by clause 7.5"]
+  expect tried(tab, "198.18.9.0/24") == ["Excluded by clause 6.3"]
+  expect tried(tab, "198.18.10.0/24") == ["Permitted by clause 7.5"]
 
   tab.click("Range 1")
   tab.press("ctrl+shift+z")
@@ -83,7 +78,7 @@ test "the trial's field still undoes its own typing" {
   tab = open_saved(form_with_two_ranges())
   tab.type("Holder", "Tarn")
   tab.paste("Try an announcement", "198.18.8.0/24")
-  expect tab.texts(css(".decision strong")) == ["Permitted by clause 7.4"]
+  expect decision(tab) == ["Permitted by clause 7.4"]
   tab.press("ctrl+z")
   expect tab.value("Try an announcement") == "" and tab.value("Holder") == "Tarn"
 }
