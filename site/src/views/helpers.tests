@@ -79,4 +79,11 @@ pub fn open_replacement() -> BrowserTab {
 // Clause 9's three lists, and then its sentences.
 pub fn changes(tab: BrowserTab) -> List<Text> { tab.texts(css("#clause-9 :is(dd, .changed-term)")) }
 
+// These are written out again here, so that a slip in the page's own words fails a test.
 pub const must_stop = "The Carrier must stop announcing each aggregate listed here."
+
+pub const outside_advice =
+  "This range is outside your blocks, so it withholds nothing. Correct it or remove it."
+
+pub const note_advice =
+  "A note can't begin with an address. Give the address its own line, or reword the note."
