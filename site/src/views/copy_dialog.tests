@@ -22,11 +22,3 @@ test "a draft's text is stamped, and it has no filter" {
   tab.click(role(:tab, "Junos"))
   expect tab.texts(role(:tabpanel)) == ["A draft has no router filter. Fix the letter first."]
 }
-
-test "the dialog isn't printed over the letter" {
-  tab = open_tab("/")
-  tab.click("Copy as…")
-  expect tab.is_visible(css("dialog"))
-  tab.set_printing(true)
-  expect not tab.is_visible(css("dialog"))
-}

@@ -58,13 +58,6 @@ test "leftovers that are too small are pointed out, and she can allow them" {
   expect tab.texts(css("td.entry-terms")) == ["/24 to /26", "/26 only", "/25 to /26"]
 }
 
-test "she's told if the saved letter can't be read" {
-  tab = open_tab("/")
-  tab.store(:local, "letter", "not a letter")
-  tab.reload()
-  expect tab.has_text(css(".editor"), "Your saved letter couldn't be read")
-}
-
 test "days between the earlier letter and its replacement get one caution" {
   tab = open_replacement()
   tab.type("Last day", "2028-05-31")

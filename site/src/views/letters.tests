@@ -22,6 +22,19 @@ test "Letters lists them in the order that they were added, and marks the drafts
   ]
 }
 
+test "each sample opens as soon as she starts from it" {
+  tab = open_tab("/")
+  for (sample, block) in [
+    (Sample.island, "198.19.64.0/22"),
+    (Sample.messy, "198.18.0.0/20"),
+    (Sample.blank, ""),
+    (Sample.valley, "198.18.0.0/20"),
+  ] {
+    add_sample(tab, sample)
+    expect tab.value("Block 1") == block
+  }
+}
+
 test "a reload keeps the same letter open, and a new tab opens the first" {
   tab = open_tab("/")
   for sample in [Sample.island, Sample.blank] { add_sample(tab, sample) }
