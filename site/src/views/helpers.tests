@@ -79,6 +79,25 @@ pub fn open_replacement() -> BrowserTab {
 // Clause 9's three lists, and then its sentences.
 pub fn changes(tab: BrowserTab) -> List<Text> { tab.texts(css("#clause-9 :is(dd, .changed-term)")) }
 
+// A sheet's width is that inside its margins. The three windows before the phones are the narrowest
+// that have each of the page's layouts.
+pub table Medium            | width: Int | is_paper: Bool | is_wide: Bool {
+  a4                        | 687        | true           | true
+  us_letter                 | 710        | true           | true
+  desktop                   | 1440       | false          | true
+  laptop                    | 1200       | false          | true
+  all_columns_beside_editor | 1088       | false          | false
+  beside_editor             | 960        | false          | false
+  all_columns               | 641        | false          | false
+  phone                     | 390        | false          | false
+  small_phone               | 320        | false          | false
+}
+
+pub fn show_on(tab: BrowserTab, medium: Medium) {
+  tab.resize(medium.width, 800)
+  tab.set_printing(medium.is_paper)
+}
+
 // These are written out again here, so that a slip in the page's own words fails a test.
 pub const must_stop = "The Carrier must stop announcing each aggregate listed here."
 

@@ -1,178 +1,39 @@
-// Where the letter's lines break, on paper and in windows of different widths.
-import test_tabs { BrowserTab, css }
-import ../rules/form { Line }
-import ../rules/grant { Limits }
-import ../rules/helpers as rule_helpers { form_of, form_with_two_ranges }
-import ./helpers { open_saved, printed_prefixes }
+// What the paper says. line_breaks.tests measures how it's laid out.
+import test_tabs { css, open_tab }
+import ../rules/helpers as rule_helpers { form_with_two_ranges }
+import ./helpers { open_saved, printed_prefixes, show_on }
 
 with test_tabs
 
-// A sheet's width is that inside its margins. The three windows before the phones are the narrowest
-// that have each of the page's layouts.
-table Medium                | width: Int | is_paper: Bool | is_wide: Bool {
-  a4                        | 687        | true           | true
-  us_letter                 | 710        | true           | true
-  desktop                   | 1440       | false          | true
-  laptop                    | 1200       | false          | true
-  all_columns_beside_editor | 1088       | false          | false
-  beside_editor             | 960        | false          | false
-  all_columns               | 641        | false          | false
-  phone                     | 390        | false          | false
-  small_phone               | 320        | false          | false
-}
-
-fn show_on(tab: BrowserTab, medium: Medium) {
-  tab.resize(medium.width, 800)
-  tab.set_printing(medium.is_paper)
-}
-
-// One line of any of the letter's figures is lower than this, and two lines are higher.
-const line_and_a_bit = 22.0
-
-// The text of each match that takes more than one line.
-fn broken(tab: BrowserTab, selector: Str) -> List<Text> {
-  texts = tab.texts(css(selector))
-  var found = List<Text>()
-  for at, box in tab.bounding_boxes(css(selector)) {
-    if box.height > line_and_a_bit { found.push(texts[at]) }
-  }
-
-  found
-}
-
-const numbers = "td.entry-number .figures"
-const prefixes = ":is(td.entry-prefix, .listed) .figures"
-
-// What has to hold of every letter, wherever it's shown.
-fn expect_legible(tab: BrowserTab, medium: Medium) {
-  show_on(tab, medium)
-  expect broken(tab, ".paper .group") == [] and broken(tab, numbers) == []
-  if medium.is_wide { expect broken(tab, prefixes) == [] }
-  for part in ["html", ".blotter", ".paper", ".clause", ".schedule", ".schedule :is(th, td)"] {
-    expect not tab.overflows_horizontally(css(part))
-  }
-}
-
-test "the prefixes around a /56 are printed whole" {
-  tab = open_saved(form_of(["2001:db8::/32"], ["2001:db8:8001:100::/56"]))
-  show_on(tab, :a4)
-  printed = printed_prefixes(tab)
-  expect printed.size == 24 and printed[1] == "2001:db8:8000::/48"
-  expect printed[9] == "2001:db8:8001:8000::/49" and printed[23] == "2001:db8:c000::/34"
-  expect broken(tab, prefixes) == [] and broken(tab, numbers) == []
-}
-
-test "the prefixes around a /48 are printed whole" {
-  tab = open_saved(form_of(["2001:db8::/32"], ["2001:db8:1234::/48"]))
-  show_on(tab, each(Medium.a4, Medium.us_letter))
-  printed = printed_prefixes(tab)
-  expect printed.size == 16 and printed[9] == "2001:db8:1280::/41"
-  expect broken(tab, prefixes) == [] and broken(tab, numbers) == []
-}
-
-test "the prefixes around one address are whole, or on a phone break only after a colon" {
-  set_time_limit(120s)
-  tab = open_saved(
-    form_of(
-      ["198.18.0.0/20", "2001:db8::/32"],
-      ["198.18.5.64/29", "2001:db8:1111:2222:3333:4444:5555:6666/128"],
-    )
-  )
-  printed = printed_prefixes(tab)
-  expect printed.size == 105 and printed[104] == "2001:db8:8000::/33"
-  expect printed[45] == "2001:db8:1111:2222:3333:4444:5555:6667/128"
-  for medium in [Medium.a4, Medium.desktop, Medium.phone] { expect_legible(tab, medium) }
-}
-
-test "prefixes of every length are legible everywhere" {
-  set_time_limit(120s)
-
-  // These have the widest digits, and the blocks beside them have the longest sizes.
-  groups = each(1..=8)
-  ending = if groups < 8 { "::" } else { "" }
-  block = "dddd{":dddd".repeat(groups - 1)}{ending}/{groups * 16}"
-  tab = open_saved(form_of([block, "200.200.200.200/32", "0.0.0.0/1", "::/1", "8000::/65"], []))
-  for medium in Medium.all { expect_legible(tab, medium) }
-}
-
-test "over a thousand of the longest entries are legible" {
-  set_time_limit(40m)
-  hosts = List.filled_by(9, at => "{at + 1}ddd{":dddd".repeat(7)}/128")
-  tab = open_saved(form_of(["200.200.200.200/32", "::/0"], hosts))
-  expect tab.count(css(numbers)) > 1000
-  for medium in [Medium.a4, Medium.small_phone] { expect_legible(tab, medium) }
-}
-
-test "the paper has all that a wide window has for each entry, in type no smaller" {
-  stem = "2001:db8:1111:2222:3333:4444:5555"
-  tab = open_saved(form_of(["198.18.0.0/20", "{stem}:6000/116"], []))
-  show_on(tab, :desktop)
-  on_screen = tab.bounding_boxes(css("td .group"))
-  show_on(tab, :a4)
-  expect tab.texts(css("tbody tr")) == [
-    "7.1 198.18.0.0/20 198.18.0.0 – 198.18.15.255 4,096 addresses /20 to /24",
-    "7.2 {stem}:6000/116 {stem}:6000 – {stem}:6fff 4,096 addresses no, too small",
+test "the first screen is a finished letter" {
+  tab = open_tab("/")
+  expect tab.count(css(".stamp")) == 0
+  expect tab.texts(css("#clause-1 .wording"))
+    == ["Alder Valley Fiber AS64500 14 Mill Race Road Alder Falls"]
+  expect tab.texts(css("#clause-2 .wording"))
+    == ["Longwater Transit AS64510 900 Cable Street Port Meridian"]
+  expect tab.texts(css(".item")) == [
+    "5.1 198.18.0.0/20 Subscribers 4,096 addresses",
+    "5.2 2001:db8::/40 Whole network 256 × /48",
+    "6.1 198.18.5.0/24 County hospital 256 addresses",
+    "6.2 198.18.12.0/23 School district 512 addresses",
+    "6.3 2001:db8:a4::/46 County hospital 4 × /48",
   ]
-  expect tab.bounding_boxes(css("td .group")).map(box => box.height)
-    == on_screen.map(box => box.height)
 }
 
-test "a prefix that can fit on a phone isn't broken" {
-  tab = open_saved(form_of(["2001:db8:8001:8000::/49"], []))
-  show_on(tab, :phone)
-  expect broken(tab, prefixes) == []
-}
-
-test "a prefix stays whole on paper that's narrower than A4" {
-  tab = open_saved(form_of(["2001:db8:1111:2222:3333:4444:5555:6666/128"], []))
-  show_on(tab, :a4)
-  tab.resize(500, 800)
-  expect broken(tab, prefixes) == []
-}
-
-test "clause 9's prefixes are as legible as clause 7's" {
-  set_time_limit(5m)
-  stem = "dddd{":dddd".repeat(6)}"
-  var form = form_of(["200.200.200.192/27", "{stem}:ddd0/124"], ["{stem}:ddd0/128"])
-  form.limits = Limits { ipv4: 32, ipv6: 128 }
-  tab = open_saved(form)
-  tab.click("Replace this letter")
-  tab.type("Block 1", "200.200.200.200/32")
-  tab.type("Range 1", "{stem}:ddd9-{stem}:ddde")
-  expect tab.count(css(".listed")) == 12
-  for medium in Medium.all { expect_legible(tab, medium) }
-  show_on(tab, :phone)
-  expect broken(tab, ".listed .figures").all(text => text.starts_with(stem))
-  show_on(tab, :a4)
-  tab.resize(360, 800)
-  expect broken(tab, ".listed .figures") == []
-}
-
-fn is_whole_or_left_out(tab: BrowserTab, route: Str, number: Str) -> Bool {
-  stretch = "#block-1 > .ruler [aria-label='Try {route}']"
-  room = tab.bounding_box(css(stretch))
-  [shown] = tab.texts(css("{stretch} b")) else return true
-  label = tab.bounding_box(css("{stretch} b"))
-  shown == number and room.x <= label.x and label.x + label.width <= room.x + room.width
-}
-
-test "a long item number on a ruler is whole or left out, and those that fit stay" {
-  set_time_limit(5m)
-  groups = "1305 2605 3905 4c05 5f05 7205 8505 9805 ab05 be05 d105 e405".words().list()
-  var form = form_of(["2001:db8::/32"], [])
-  form.withheld = groups.map(group => Line { text: "2001:db8:{group}::/48" })
-  tab = open_saved(form)
-  expect printed_prefixes(tab).size == 148
-  for medium in [Medium.a4, Medium.us_letter, Medium.phone, Medium.desktop] {
-    show_on(tab, medium)
-    for (group, number) in [("b000", "7.111"), ("d800", "7.135"), ("e800", "7.147")] {
-      expect is_whole_or_left_out(tab, "2001:db8:{group}::/37", number)
-    }
-  }
-
-  show_on(tab, :a4)
-  labels = tab.texts(css("#block-1 > .ruler b"))
-  for number in ["7.1", "7.62", "7.123", "7.148"] { expect labels.has(number) }
+test "the schedule has the prefixes that were worked out by hand" {
+  tab = open_tab("/")
+  expect printed_prefixes(tab) == [
+    "198.18.0.0/22", "198.18.4.0/24", "198.18.6.0/23", "198.18.8.0/22", "198.18.14.0/23",
+    "2001:db8::/41", "2001:db8:80::/43", "2001:db8:a0::/46", "2001:db8:a8::/45", "2001:db8:b0::/44",
+    "2001:db8:c0::/42",
+  ]
+  expect tab.texts(css("tbody tr:nth-child(3) td"))
+    == ["7.3", "198.18.6.0/23", "198.18.6.0 – 198.18.7.255", "512 addresses", "/23 to /24"]
+  expect tab.texts(css(".total")) == [
+    "IPv4: 4,096 addresses held, less 768 addresses withheld, leaves 3,328 addresses.",
+    "IPv6: 256 × /48 held, less 4 × /48 withheld, leaves 252 × /48.",
+  ]
 }
 
 test "the box that she signs names the letter" {

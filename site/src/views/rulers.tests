@@ -1,11 +1,45 @@
 // No claim covers the markup, so these read back the letter that the page draws.
 import addr
-import test_tabs { css }
+import test_tabs { BrowserTab, css, open_tab }
+import ../rules/form { Line }
 import ../rules/helpers as rule_helpers { form_of }
 import ../rules/model { Scatter, extremes }
-import ./helpers { decision, open_saved, printed_prefixes }
+import ./helpers { Medium, add_sample, decision, open_saved, printed_prefixes, show_on }
 
 with test_tabs
+
+test "a ruler is drawn to scale, and hatched over what's withheld" {
+  tab = open_tab("/")
+  expect tab.texts(css("#block-1 .stretch b")) == ["7.1", "7.2", "6.1", "7.3", "7.4", "6.2", "7.5"]
+  expect tab.texts(css("#block-1 .withheld b")) == ["6.1", "6.2"]
+  expect tab.texts(css("#block-1 .quarter"))
+    == ["198.18.0.0", "198.18.4.0", "198.18.8.0", "198.18.12.0"]
+
+  // The block has sixteen /24s, so each stretch is measured in those.
+  bar = tab.bounding_box(css("#block-1 .bar"))
+  boxes = tab.bounding_boxes(css("#block-1 .stretch"))
+  unit = bar.width / 16.0
+  expect boxes.map(box => ((box.x - bar.x) / unit).to_fixed(1))
+    == ["0.0", "4.0", "5.0", "6.0", "8.0", "12.0", "14.0"]
+  expect boxes.map(box => (box.width / unit).to_fixed(1))
+    == ["4.0", "1.0", "1.0", "2.0", "4.0", "2.0", "2.0"]
+}
+
+test "hatching that's too fine to read is drawn again, enlarged" {
+  tab = open_tab("/")
+  expect tab.texts(css(".detail p")) == ["2001:db8:a0::/43, enlarged"]
+  expect tab.texts(css(".detail .stretch b")) == ["7.8", "6.3", "7.9", "7.10"]
+  expect tab.attribute(css(".detail polygon"), "points") == "62.5,0 75,0 95,10 5,10"
+}
+
+test "two blocks that make one prefix each say that they're part of it" {
+  tab = open_tab("/")
+  add_sample(tab, :island)
+  expect tab.texts(css("#block-2 .stretch, #block-3 .stretch"))
+    == ["7.7 part of /22", "7.7 part of /22"]
+  expect tab.texts(css(".legend li"))
+    == ["May be announced (clause 7)", "Withheld (clause 6)", "Too small to announce (clause 8)"]
+}
 
 test "each stretch's shading, label and trial answer agree, in both families" {
   set_time_limit(120s)
@@ -83,4 +117,31 @@ test "each run of permission is shown on one of its block's rulers, or else name
     expect tab.texts(css("#block-{at + 1} .too-thin"))
       == if numbers.is_empty() { [] } else { ["Also permitted, but too thin to draw: {numbers}."] }
   }
+}
+
+fn is_whole_or_left_out(tab: BrowserTab, route: Str, number: Str) -> Bool {
+  stretch = "#block-1 > .ruler [aria-label='Try {route}']"
+  room = tab.bounding_box(css(stretch))
+  [shown] = tab.texts(css("{stretch} b")) else return true
+  label = tab.bounding_box(css("{stretch} b"))
+  shown == number and room.x <= label.x and label.x + label.width <= room.x + room.width
+}
+
+test "a long item number on a ruler is whole or left out, and those that fit stay" {
+  set_time_limit(5m)
+  groups = "1305 2605 3905 4c05 5f05 7205 8505 9805 ab05 be05 d105 e405".words().list()
+  var form = form_of(["2001:db8::/32"], [])
+  form.withheld = groups.map(group => Line { text: "2001:db8:{group}::/48" })
+  tab = open_saved(form)
+  expect printed_prefixes(tab).size == 148
+  for medium in [Medium.a4, Medium.us_letter, Medium.phone, Medium.desktop] {
+    show_on(tab, medium)
+    for (group, number) in [("b000", "7.111"), ("d800", "7.135"), ("e800", "7.147")] {
+      expect is_whole_or_left_out(tab, "2001:db8:{group}::/37", number)
+    }
+  }
+
+  show_on(tab, :a4)
+  labels = tab.texts(css("#block-1 > .ruler b"))
+  for number in ["7.1", "7.62", "7.123", "7.148"] { expect labels.has(number) }
 }
