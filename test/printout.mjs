@@ -14,11 +14,6 @@ await withTab(async (tab) => {
     }, label);
   }
 
-  async function press(key, text) {
-    await tab.send("Input.dispatchKeyEvent", { type: "keyDown", key, text });
-    await tab.send("Input.dispatchKeyEvent", { type: "keyUp", key });
-  }
-
   const focus = (selector) => tab.run((it) => document.querySelector(it).focus(), selector);
 
   // Each of these is known by some words that it puts on the screen.
@@ -45,7 +40,7 @@ await withTab(async (tab) => {
     // Half a date gets a notice.
     Dismiss: async () => {
       await focus(".trial [type=date]");
-      await press("2", "2");
+      await tab.type("2");
       await focus(".trial input");
     },
   };

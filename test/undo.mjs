@@ -3,21 +3,16 @@
 // the versions that she has had. A page test can't reach the browser's own Undo and Redo.
 import { deepStrictEqual } from "node:assert";
 import { isDeepStrictEqual } from "node:util";
-import { eventually, withTab } from "./support/chromium.mjs";
+import { command, ctrl, eventually, shift, withTab } from "./support/chromium.mjs";
 import { formOf } from "./support/forms.mjs";
 
 const [sessions, stepsInSession] = [8, 60];
 const form = formOf(["198.18.0.0/20"], ["198.18.5.0/24", "198.18.12.0/23"]);
 
-// These are the DevTools protocol's numbers.
-const [ctrl, command, shift] = [2, 4, 8];
-const keyCodes = { Escape: 27, ArrowDown: 40 };
 const shortcuts = {
   undo: [["z", ctrl], ["z", command]],
   redo: [["Z", ctrl + shift], ["Z", command + shift], ["y", ctrl], ["y", command]],
 };
-
-const [copyButton, deleteButton] = [".commands > :nth-child(3)", ".letters > button:last-of-type"];
 
 // The same sessions are drawn on every run.
 let seed = 1;
@@ -38,34 +33,28 @@ function readLetter() {
 }
 
 await withTab(async (tab) => {
-  async function press(key, modifiers = 0, text = "") {
-    const windowsVirtualKeyCode = keyCodes[key] ?? key.toUpperCase().charCodeAt();
-    const event = { key, modifiers, windowsVirtualKeyCode };
-    await tab.send("Input.dispatchKeyEvent", { type: "keyDown", text, ...event });
-    await tab.send("Input.dispatchKeyEvent", { type: "keyUp", ...event });
-  }
-
-  const type = (key) => press(key, 0, key);
   const fromMenu = (name) =>
     tab.send("Input.dispatchKeyEvent", { type: "rawKeyDown", commands: [name] });
 
-  // Leaves the field that she's in, and goes to any match. It's false if there's none.
-  const visit = (selector) => tab.run(([selector, pick]) => {
-    const matches = document.querySelectorAll(selector);
+  // Leaves the field that she's in, and goes to any match whose label starts with `label`. It's false
+  // if there's none.
+  const visit = (selector, label = "") => tab.run(([selector, label, pick]) => {
+    const matches = [...document.querySelectorAll(selector)]
+      .filter((it) => (it.ariaLabel ?? it.textContent.trim()).startsWith(label));
     document.activeElement.blur();
     matches[pick % matches.length]?.focus();
     return matches.length > 0;
-  }, [selector, below(1000)]);
+  }, [selector, label, below(1000)]);
 
-  const click = async (selector) =>
-    (await visit(selector)) && tab.run(() => document.activeElement.click());
+  const click = async (selector, label) =>
+    (await visit(selector, label)) && tab.run(() => document.activeElement.click());
 
   const texts = ".editor :is(input:not([type=checkbox], [type=date]), textarea)";
   const edits = {
-    type: async () => (await visit(texts)) && type("x"),
-    "type in a line": async () => (await visit(".editor li input")) && type("1"),
-    "type a date": async () => (await visit(".editor [type=date]")) && type(`${2 + below(8)}`),
-    choose: async () => (await visit(".editor select")) && press("ArrowDown"),
+    type: async () => (await visit(texts)) && tab.type("x"),
+    "type in a line": async () => (await visit(".editor li input")) && tab.type("1"),
+    "type a date": async () => (await visit(".editor [type=date]")) && tab.type(`${2 + below(8)}`),
+    choose: async () => (await visit(".editor select")) && tab.press("ArrowDown"),
     clear: async () => {
       if (!(await visit(oneOf([texts, ".editor li input"])))) return;
       for (const name of ["selectAll", "deleteBackward"]) await fromMenu(name);
@@ -77,13 +66,13 @@ await withTab(async (tab) => {
       document.activeElement.dispatchEvent(new ClipboardEvent("paste", options));
     }),
     tick: () => click(".editor [type=checkbox]"),
-    "add a line": () => click("#add-held, #add-withheld"),
-    "remove a line": () => click(".editor li > button"),
+    "add a line": () => click("button", "Add a"),
+    "remove a line": () => click("button", "Remove"),
   };
 
   // Each of these is given "undo" or "redo". A move takes one step through the versions, and a
   // standstill takes none.
-  const key = (way) => press(...oneOf(shortcuts[way]));
+  const key = (way) => tab.press(...oneOf(shortcuts[way]));
   const moves = {
     "by key": async (way) => {
       if (await tab.run(() => document.activeElement.matches(".trial input"))) await visit(texts);
@@ -101,15 +90,15 @@ await withTab(async (tab) => {
     "by a script": (way) => tab.run((it) => document.execCommand(it), way),
     "in the trial": async (way) => {
       await visit(".trial input");
-      await type("1");
+      await tab.type("1");
       for (let count = 0; count < 4; count++) await oneOf([key, fromMenu])(way);
     },
     "in a dialog": async (way) => {
-      await click(oneOf([copyButton, deleteButton]));
+      await click("button", oneOf(["Copy as…", "Delete"]));
       await eventually(() => tab.run(() => document.querySelector("dialog[open]").tagName));
       if (below(2)) await tab.run(() => document.activeElement.blur());
       for (const means of [key, fromMenu]) await means(way);
-      await press("Escape");
+      await tab.press("Escape");
       await eventually(async () => deepStrictEqual(await visit("dialog[open]"), false));
     },
   };

@@ -18,6 +18,10 @@ export const papers = {
   "us-letter": { paperWidth: 8.5, paperHeight: 11 },
 };
 
+// These are the DevTools protocol's numbers.
+export const [ctrl, command, shift] = [2, 4, 8];
+const keyCodes = { Escape: 27, ArrowDown: 40 };
+
 const types = {
   ".html": "text/html",
   ".js": "text/javascript",
@@ -115,6 +119,18 @@ class Tab {
     const { result, exceptionDetails } = await this.send("Runtime.evaluate", options);
     if (exceptionDetails) throw new Error(result.description);
     return result.value;
+  }
+
+  // `modifiers` is a sum of ctrl, command and shift, and `text` is what the key types.
+  async press(key, modifiers = 0, text = "") {
+    const windowsVirtualKeyCode = keyCodes[key] ?? key.toUpperCase().charCodeAt();
+    const event = { key, modifiers, windowsVirtualKeyCode };
+    await this.send("Input.dispatchKeyEvent", { type: "keyDown", text, ...event });
+    await this.send("Input.dispatchKeyEvent", { type: "keyUp", ...event });
+  }
+
+  type(key) {
+    return this.press(key, 0, key);
   }
 
   // `media` has the values of media features, such as prefers-color-scheme. With the `type` "print",
