@@ -1,7 +1,20 @@
-// What to tell someone who has a block, a range or a note to fix.
+// What to tell someone who has something to fix, in the letter or in a trial.
 import ./notation { Mistake, address_text, prefix_text, span_text }
 import ./prefix { Address, Prefix }
 import ./range { Range }
+
+pub const name_advice = "Give a name."
+pub const asn_advice = "Write an AS number from 1 to 4294967294, such as AS64500."
+pub const date_advice = "Give a whole date."
+pub const backward_term_advice = "This is before the first day."
+pub const no_reference_advice = "Give the replacement a reference."
+pub const same_reference_advice = "This is the earlier letter's reference. Give a new one."
+
+pub fn other_carrier_advice(earlier_asn: Str) -> Text {
+  "The earlier letter is to {earlier_asn.trim()}. A letter to one carrier can't revoke another's."
+}
+
+pub const no_blocks_advice = "List at least one block."
 
 pub const outside_advice =
   "This range is outside your blocks, so it withholds nothing. Correct it or remove it."

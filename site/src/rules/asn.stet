@@ -3,8 +3,6 @@
 // RFC 7607 reserves the lowest number, and RFC 7300 the highest.
 pub type Asn = Int where 1 <= it <= 4_294_967_294
 
-pub const asn_advice = "Write an AS number from 1 to 4294967294, such as AS64500."
-
 // Reads "AS64500" or "64500".
 pub fn read_asn(text: Str) -> Asn? {
   claim every number: Asn {

@@ -1,10 +1,15 @@
 // Reads a form, and finds the problems that keep its letter a draft.
 import time { Date }
 import unicode
-import ./advice { explain, note_advice, outside_advice, suggest }
-import ./asn { Asn, asn_advice, read_asn }
+import ./advice {
+  asn_advice, backward_term_advice, date_advice, explain, name_advice, no_blocks_advice,
+  no_reference_advice, note_advice, other_carrier_advice, outside_advice, same_reference_advice,
+  suggest,
+}
+import ./asn { Asn, read_asn }
 import ./form { Field, Form, Line, Section }
 import ./grant { Grant }
+import ./ink { can_be_seen, inked, is_visible }
 import ./notation {
   Mistake, read_block, read_range, spells_block, spells_range, starts_with_address,
 }
@@ -71,16 +76,6 @@ pub spec fn is_finished(form: Form) -> Bool {
     and (every line in form.withheld { is_bare(line) or not has_address_for_note(line) })
     and has_parties(form)
     and has_dates(form)
-}
-
-// Whether printing the text would put any ink on the paper.
-pub spec fn can_be_seen(text: Str) -> Bool {
-  any code in utf8_chars(text) {
-    code > 0x20
-      and not (0x7f <= code <= 0x9f)
-      and not is_blank_char(code)
-      and not unicode.is_default_ignorable_spec(code)
-  }
 }
 
 pub spec fn has_parties(form: Form) -> Bool {
@@ -208,7 +203,7 @@ fn line_problems(form: Form, section: Section, blocks: [Prefix]) -> List<Problem
       })
 
   if section == :held and form.held.all(line => line.is_unused()) {
-    return [Problem { spot: :line(:held, 0), message: "List at least one block." }]
+    return [Problem { spot: :line(:held, 0), message: no_blocks_advice }]
   }
 
   must_meet_blocks = section == :withheld and are_blocks_known(form)
@@ -242,47 +237,29 @@ fn field_problems(form: Form, earlier: Form?) -> List<Problem> {
 fn complaint(form: Form, field: Field) -> Text? {
   text = unicode.trim(form.text(field))
   match field {
-    :holder_name | :carrier_name | :signer if not is_visible(form.text(field)) => "Give a name."
+    :holder_name | :carrier_name | :signer if not is_visible(form.text(field)) => name_advice
     // A holder whose routes start at the carrier needn't have an AS number.
     :holder_asn if text.is_empty() and form.origin == :carrier => none
     :holder_asn | :carrier_asn if read_asn(form.text(field)) is none => asn_advice
     :ends if form.is_open_ended => none
-    :issued | :starts | :ends if Date.parse(form.text(field)) is none => "Give a whole date."
-    :ends if ends_before_it_starts(form) => "This is before the first day."
+    :issued | :starts | :ends if Date.parse(form.text(field)) is none => date_advice
+    :ends if ends_before_it_starts(form) => backward_term_advice
     else => none
   }
 }
 
 fn replacement_complaint(form: Form, earlier: Form, field: Field) -> Text? {
   match field {
-    :reference if not is_visible(form.reference) => "Give the replacement a reference."
-    :reference if is_same_reference(form.reference, earlier.reference) =>
-      "This is the earlier letter's reference. Give a new one."
-    :carrier_asn if read_asn(form.carrier.asn) != read_asn(earlier.carrier.asn) => "The earlier letter is to {earlier.carrier.asn.trim()}. A letter to one carrier can't revoke another's."
+    :reference if not is_visible(form.reference) => no_reference_advice
+    :reference if is_same_reference(form.reference, earlier.reference) => same_reference_advice
+    :carrier_asn if read_asn(form.carrier.asn) != read_asn(earlier.carrier.asn) =>
+      other_carrier_advice(earlier.carrier.asn)
     else => none
   }
 }
 
 fn is_same_reference(a: Str, b: Str) -> Bool {
   unicode.name_key(inked(a)) == unicode.name_key(inked(b))
-}
-
-// The text without the spaces and invisible characters at its ends.
-pub fn inked(text: Str) -> Str { unicode.trim_where(text, char => not has_ink(char)) }
-
-fn is_visible(text: Str) -> Bool {
-  claim result == can_be_seen(text)
-
-  for char in text.chars {
-    if has_ink(char) { return true }
-  }
-
-  false
-}
-
-fn has_ink(char: Char) -> Bool {
-  is_control = Int(char) is 0..=0x1f | 0x7f..=0x9f
-  not (is_control or char.is_space() or unicode.is_default_ignorable(char))
 }
 
 fn ends_before_it_starts(form: Form) -> Bool {

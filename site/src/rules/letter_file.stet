@@ -1,7 +1,8 @@
 // One letter as a file, to keep or to open in another browser.
 import json
 import ./form { SavedLetter }
-import ./letter { Letter, inked }
+import ./ink { inked }
+import ./letter { Letter }
 
 pub fn file_name(saved: SavedLetter) -> Text {
   parts = ["Letter", inked(saved.form.carrier.name), inked(saved.form.reference)]

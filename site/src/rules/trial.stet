@@ -1,8 +1,8 @@
 // Tries an announcement against the letter, and names the clause that decides it.
 import time { Date }
 import unicode
-import ./advice { explain, suggest }
-import ./asn { Asn, asn_advice, read_asn }
+import ./advice { asn_advice, date_advice, explain, suggest }
+import ./asn { Asn, read_asn }
 import ./form { Form }
 import ./grant { Grant }
 import ./letter { Letter, is_clear_of_withheld }
@@ -100,7 +100,7 @@ pub fn answer(letter: Letter, trial: Trial) -> Answer {
 
   (origin, day) = (read_asn(trial.origin), Date.parse(trial.day))
   if origin is none and not trial.origin.is_blank() { return :unclear(asn_advice, []) }
-  if day is none and not trial.day.is_blank() { return :unclear("Give a whole date.", []) }
+  if day is none and not trial.day.is_blank() { return :unclear(date_advice, []) }
   :verdict(judge(letter, route, origin, day))
 }
 

@@ -7,7 +7,8 @@ import ./asn { read_asn }
 import ./difference { difference }
 import ./form { Form, Party, Section }
 import ./grant { Grant, is_all_granted }
-import ./letter { Letter, block_on, inked, mistake_on, range_on }
+import ./ink { inked }
+import ./letter { Letter, block_on, mistake_on, range_on }
 import ./notation { prefix_text, range_text, span_text, spells_prefix }
 import ./prefix { Family, Prefix }
 import ./remainder { remainder }
