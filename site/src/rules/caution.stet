@@ -4,7 +4,8 @@ import ./amount { amount }
 import ./change { Change }
 import ./form { Section }
 import ./grant { Grant }
-import ./letter { Letter, are_blocks_known, has_address_for_note }
+import ./letter { Letter }
+import ./line_checks { are_blocks_known, has_address_for_note }
 import ./mention { ranges_named }
 import ./notation { prefix_text, range_text }
 import ./prefix { Family, covers, touches }

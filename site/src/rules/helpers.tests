@@ -1,7 +1,9 @@
 import time { Date }
 import ./form { Form, Line }
 import ./grant { Grant, Limits }
+import ./letter { Letter }
 import ./notation { read_prefix, read_range }
+import ./problem { Spot }
 import ./samples { Sample }
 
 pub const today = Date { year: 2027, month: 1, day: 8 }
@@ -63,3 +65,6 @@ pub fn form_with_two_ranges() -> Form {
     ],
   }
 }
+
+// Where the form's problems are.
+pub fn spots(form: Form) -> List<Spot> { Letter(form).problems.map(problem => problem.spot) }

@@ -8,7 +8,8 @@ import ./difference { difference }
 import ./form { Form, Party, Section }
 import ./grant { Grant, is_all_granted }
 import ./ink { inked }
-import ./letter { Letter, block_on, mistake_on, range_on }
+import ./letter { Letter }
+import ./line_checks { block_on, mistake_on, range_on }
 import ./notation { prefix_text, range_text, span_text, spells_prefix }
 import ./prefix { Family, Prefix }
 import ./remainder { remainder }

@@ -1,7 +1,7 @@
 // The bar along the top, which says whether the letter is ready and has the commands.
 import icons { Icon }
 import ../document
-import ../rules/letter { Problem }
+import ../rules/problem { Problem }
 import ./copy_dialog { CopyDialog }
 import ./letters { Letters }
 
