@@ -21,13 +21,7 @@ pub type Letter {
   claim @grant.held == @form.held.filter_map(line => block_on(line))
   claim @grant.withheld == @form.withheld.filter_map(line => range_on(line))
   claim @grant.limits == @form.limits
-  // Any other line that has something on it keeps the letter a draft.
-  claim every line in @form.held {
-    line.is_unused() or block_on(line) is not none or @problems.size > 0
-  }
-  claim every line in @form.withheld {
-    line.is_unused() or range_on(line) is not none or @problems.size > 0
-  }
+  // Any other line that has something on it keeps the letter a draft, as does a field to fix.
   claim @problems.is_empty() == (is_finished(@form) and may_replace(@form, @earlier))
   // Nothing that she typed as withheld is ever granted.
   claim every route: Prefix {

@@ -38,10 +38,6 @@ pub fn mistake_on(line: Line, section: Section) -> Mistake? {
 }
 
 pub fn held_problems(form: Form) -> List<Problem> {
-  claim every line in form.held {
-    line.is_unused() or mistake_on(line, :held) is none or result.size > 0
-  }
-
   claim result.is_empty()
     == ((any line in form.held { not line.is_unused() }) and every line in form.held {
       line.is_unused() or (mistake_on(line, :held) is none and not has_address_for_note(line))
@@ -62,10 +58,6 @@ pub fn held_problems(form: Form) -> List<Problem> {
 }
 
 pub fn withheld_problems(form: Form, blocks: [Prefix]) -> List<Problem> {
-  claim every line in form.withheld {
-    line.is_unused() or mistake_on(line, :withheld) is none or result.size > 0
-  }
-
   claim result.is_empty() == every line in form.withheld {
     line.is_unused()
       or (mistake_on(line, :withheld) is none
