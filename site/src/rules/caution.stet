@@ -5,8 +5,8 @@ import ./change { Change }
 import ./form { Section }
 import ./grant { Grant }
 import ./letter { Letter }
-import ./line_checks { are_blocks_known, has_address_for_note }
-import ./mention { ranges_named }
+import ./line_checks { are_blocks_known }
+import ./mention { begins_with_address, ranges_named }
 import ./notation { prefix_text, range_text }
 import ./prefix { Family, covers, touches }
 import ./remainder { remainder }
@@ -84,7 +84,7 @@ fn addresses_in_notes(letter: Letter, section: Section) -> List<Caution> {
   clause: Clause = if section == :held { :held } else { :withheld }
   var found = List<Caution>()
   for at, line in letter.form.lines(section) {
-    if has_address_for_note(line) { continue }
+    if begins_with_address(line.note) { continue }
     named = ranges_named(line.note)
         .first_where(range => range.pieces().any(piece => touches(letter.grant.prefixes, piece)))
       else continue

@@ -3,9 +3,8 @@ import ./asn { Asn, read_asn }
 import ./field_checks { field_problems, has_dates, has_parties, may_replace }
 import ./form { Form }
 import ./grant { Grant }
-import ./line_checks {
-  block_on, has_address_for_note, held_problems, is_bare, range_on, takes_from, withheld_problems,
-}
+import ./line_checks { block_on, held_problems, is_bare, range_on, takes_from, withheld_problems }
+import ./mention { begins_with_address }
 import ./notation { spells_range }
 import ./prefix { Address, Prefix, covers }
 import ./problem { Problem, Spot }
@@ -49,8 +48,8 @@ pub spec fn is_finished(form: Form) -> Bool {
   (any line in form.held { block_on(line) is not none })
     and (every line in form.held { is_bare(line) or block_on(line) is not none })
     and (every line in form.withheld { is_bare(line) or takes_from(blocks, line) })
-    and (every line in form.held { is_bare(line) or not has_address_for_note(line) })
-    and (every line in form.withheld { is_bare(line) or not has_address_for_note(line) })
+    and (every line in form.held { is_bare(line) or not begins_with_address(line.note) })
+    and (every line in form.withheld { is_bare(line) or not begins_with_address(line.note) })
     and has_parties(form)
     and has_dates(form)
 }

@@ -1,10 +1,8 @@
 // Reads the lines of blocks and of ranges, and finds what has to be fixed in them.
 import ./advice { explain, no_blocks_advice, note_advice, outside_advice, suggest }
 import ./form { Form, Line, Section }
-import ./ink { inked }
-import ./notation {
-  Mistake, read_block, read_range, spells_block, spells_range, starts_with_address,
-}
+import ./mention { begins_with_address }
+import ./notation { Mistake, read_block, read_range, spells_block, spells_range }
 import ./prefix { Address, Prefix, covers }
 import ./problem { Problem }
 import ./range { Range }
@@ -40,7 +38,7 @@ pub fn mistake_on(line: Line, section: Section) -> Mistake? {
 pub fn held_problems(form: Form) -> List<Problem> {
   claim result.is_empty()
     == ((any line in form.held { not line.is_unused() }) and every line in form.held {
-      line.is_unused() or (mistake_on(line, :held) is none and not has_address_for_note(line))
+      line.is_unused() or (mistake_on(line, :held) is none and not begins_with_address(line.note))
     })
 
   if form.held.all(line => line.is_unused()) {
@@ -51,7 +49,7 @@ pub fn held_problems(form: Form) -> List<Problem> {
   for at, line in form.held {
     if line.is_unused() { continue }
     if mistake_on(line, :held) is some(mistake) { problems.push(unreadable(:held, at, mistake)) }
-    if has_address_for_note(line) { problems.push(misleading_note(:held, at)) }
+    if begins_with_address(line.note) { problems.push(misleading_note(:held, at)) }
   }
 
   problems
@@ -61,7 +59,7 @@ pub fn withheld_problems(form: Form, blocks: [Prefix]) -> List<Problem> {
   claim result.is_empty() == every line in form.withheld {
     line.is_unused()
       or (mistake_on(line, :withheld) is none
-        and not has_address_for_note(line)
+        and not begins_with_address(line.note)
         and not (are_blocks_known(form) and misses(line, blocks)))
   }
 
@@ -75,7 +73,7 @@ pub fn withheld_problems(form: Form, blocks: [Prefix]) -> List<Problem> {
       problems.push(Problem { spot: :line(:withheld, at), message: outside_advice })
     }
 
-    if has_address_for_note(line) { problems.push(misleading_note(:withheld, at)) }
+    if begins_with_address(line.note) { problems.push(misleading_note(:withheld, at)) }
   }
 
   problems
@@ -101,6 +99,3 @@ fn misses(line: Line, blocks: [Prefix]) -> Bool {
 
   range_on(line) is some(range) and not blocks.any(block => range.overlaps(block))
 }
-
-// A second address in a pasted row becomes its note, and would be printed as if it counted.
-pub fn has_address_for_note(line: Line) -> Bool { starts_with_address(inked(line.note)) }

@@ -1,4 +1,8 @@
+import ./form { Form, Section }
+import ./helpers { spots, today }
+import ./letter { Letter }
 import ./notation { range_text }
+import ./samples { Sample }
 
 fn named(note: Str) -> Text { ranges_named(note).map(range_text).join(", ") }
 
@@ -38,4 +42,87 @@ test "an address is found whole, and no part of it is taken for another" (addres
 
 test "any note can be searched, and words before an address don't hide it" (words: Text) {
   expect named("{words} not 192.0.2.0/24").ends_with("192.0.2.0/24")
+}
+
+// Whether the note begins with an address, and what it names.
+fn by_both_rules(note: Str) -> (Bool, Text) { (begins_with_address(note), named(note)) }
+
+test by_both_rules {
+  "198.18.9.0"        => (true, "198.18.9.0/32")
+  "198.18.9.0以外"    => (true, "198.18.9.0/32")
+  "198.18.9.0b"       => (false, "")
+  "198.18.9.0.1"      => (false, "")
+  "198.18.9.0é"       => (true, "")
+  "198.18.9.0٣"       => (true, "")
+  "2001:db8::1.5"     => (false, "2001:db8::1/128")
+  "2001:db8::1:12345" => (false, "2001:db8::1/128")
+  "see 198.18.9.0"    => (false, "198.18.9.0/32")
+}
+
+// None of these puts any ink before a note's first word.
+table Indent | text: Str {
+  nothing    | ""
+  spaces     | "  "
+  tab        | "\t"
+  wide       | "\u{a0}\u{3000}"
+  invisible  | "\u{feff}\u{200b} \u{200e}"
+}
+
+fn spellings(address: Addr) -> List<Text> {
+  bytes = address.bytes()
+  in_full = bytes.chunks(2).map(pair => "{pair[0].hex(2)}{pair[1].hex(2)}").join(":")
+  match address {
+    :v4(_) => ["{address}", "{address}:179", "0000:0000:0000:0000:0000:ffff:{address}"]
+    :v6(_, _) => ["{address}", "{address}".upper_ascii(), in_full]
+  }
+}
+
+fn with_note(section: Section, note: Str) -> Form {
+  var form = Sample.valley.form(today)
+  form.lines(section)[1].note = note
+  form
+}
+
+test "a note that begins with any address is one thing to fix, and its line still counts" (
+  address: Addr,
+  indent: Indent,
+  section: Section,
+  pick: u8,
+) {
+  (plain, spelled) = (Letter(with_note(section, "")), spellings(address))
+  text = spelled[Int(pick) % spelled.size]
+  for ending in [
+    "", " Clinic", "\tClinic", "/24", "/129", "/", "-{text}", "–{text}", " - {text}", "..{text}",
+    ", theirs", ".", ". Clinic", ": Clinic", ":Clinic", ";", "%eth0", "\u{a0}Café",
+  ] {
+    letter = Letter(with_note(section, "{indent.text}{text}{ending}"))
+    expect letter.problems.map(problem => problem.spot) == [:note(section, 1)]
+    expect letter.grant.held == plain.grant.held and letter.grant.withheld == plain.grant.withheld
+  }
+}
+
+test "an address later in a note is nothing to fix" (address: Addr, section: Section) {
+  for text in spellings(address) {
+    for start in ["via ", "(", "24 ", "é"] {
+      expect spots(with_note(section, "{start}{text}")) == []
+    }
+  }
+}
+
+test "nor is a note that only looks like an address at first" {
+  note = each(
+    "198.18.9",
+    "198.18.9/24",
+    "198.18.9.256",
+    "198.18.9.1234",
+    "1.3.6.1.4.1",
+    "1.2.3.4b firmware",
+    "2001:db8",
+    "2001:db8::12345",
+    "1:2:3:4:5:6:7:8:9",
+    "00:1b:44:11:3a:b7",
+    "Face::Book",
+    "Cafe: 2",
+  )
+  expect spots(with_note(each(Section.all), note)) == []
 }

@@ -157,25 +157,6 @@ fn read_length(digits: Str, family: Family) -> Size fails Mistake {
   length
 }
 
-// Whether the text starts with an address that isn't just the front of a longer word or number, as
-// 192.0.2.25 is of 192.0.2.256.
-pub fn starts_with_address(text: [u8]) -> Bool {
-  for end in 1..=text.skip(0, address_chars) {
-    address = addr.parse(text[..end]) else continue
-    runs_on = match text[end..] {
-      ['0'..='9' | 'a'..='z' | 'A'..='Z', ..] | ['.', '0'..='9', ..] => true
-      [':', '0'..='9', ..] => address is :v6(_, _)  // After IPv4, this is a port.
-      else => false
-    }
-
-    if not runs_on { return true }
-  }
-
-  false
-}
-
-const address_chars = ascii_set("0123456789abcdefABCDEF.:")
-
 pub fn prefix_text(prefix: Prefix) -> Text {
   claim spells_prefix(result, prefix)
 
