@@ -26,8 +26,8 @@ header button:hover { background: var(--primary-text) }
 
 .fields.even { grid-template-columns: repeat(2, minmax(0, 1fr)) }
 .whole-row { grid-column: 1 / -1 }
-.field input, select { width: 100%; min-width: 0 }
-textarea { min-height: 0 }
+.field .one-line, select { width: 100%; min-width: 0 }
+.address { min-height: 0 }
 small { display: block; margin-top: 0.2rem }
 
 .caution {

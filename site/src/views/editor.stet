@@ -6,8 +6,8 @@ import ../rules/form { Field }
 import ../rules/prefix { Family, everything }
 import ../rules/wording { Clause }
 import ../shelf
+import ./controls { TextArea, TextInput, VanishingButton, cancel_browser_undo }
 import ./lines { Lines }
-import ./undo_keys { is_browser_undo }
 
 pub view Editor() {
   form = document.letter.form
@@ -15,7 +15,7 @@ pub view Editor() {
   <div
     class="editor"
     on.focusout={document.end_typing()}
-    on.beforeinput={if is_browser_undo(event.handle) { event.prevent_default() }}
+    on.beforeinput={cancel_browser_undo(event)}
   >
     if shelf.is_first_unreadable and document.id == shelf.first_id {
       <p class="alert warning caution">
@@ -82,10 +82,9 @@ view CautionNote(at: Size, found: Caution) {
   <div id="caution-{at}" class="alert warning caution" tabindex="-1">
     <span>{found.message}</span>
     if found.remedy is some(remedy) {
-      // By the second click of a double click, this is the next caution's button.
-      <button class="small" on.click={if event.click_count <= 1 { document.make(remedy.change) }}>
+      <VanishingButton class="small" on.press={document.make(remedy.change)}>
         {remedy.label}
-      </button>
+      </VanishingButton>
     }
   </div>
 }
@@ -144,19 +143,21 @@ view TextField(field: Field, is_wide: Bool = false) {
     <label>
       {field.label}
       if field is :holder_address | :carrier_address {
-        <textarea
+        <TextArea
+          class="address"
           rows="2"
-          value={text}
-          on.input={if not is_browser_undo(event.handle) { document.make(:text(field, value)) }}
-        ></textarea>
+          text={text}
+          on.typed={document.make(:text(field, value))}
+        />
       } else {
-        <input
+        <TextInput
           id="field-{field.name}"
+          class="one-line"
           type={if field is :issued | :starts | :ends { "date" } else { "text" }}
           aria-invalid={problem is not none}
           aria-describedby="about-{field.name}"
-          value={text}
-          on.input={if not is_browser_undo(event.handle) { document.make(:text(field, value)) }}
+          text={text}
+          on.typed={document.make(:text(field, value))}
         />
       }
     </label>

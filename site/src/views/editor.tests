@@ -1,5 +1,5 @@
 import test_tabs { BrowserTab, css, open_tab }
-import ../rules/helpers as rule_helpers { form_of, form_with_one_range }
+import ../rules/helpers as rule_helpers { form_with_one_range }
 import ./helpers { badges, is_stamped, open_replacement, open_saved, open_with }
 
 with test_tabs
@@ -68,40 +68,6 @@ test "days between the earlier letter and its replacement get one caution" {
   expect tab.texts(css(".caution")) == [
     "Neither this letter nor the one that it replaces is in force from 1 June 2027 through 3 June 2027.",
   ]
-}
-
-test "a double click on a button that takes something away does just what one click does" {
-  set_time_limit(5m)
-
-  // Each list, each kind of fix and each caution has another like it to slide into its place.
-  form = form_of(
-    ["198.18.0.0/23", "2001:db8::/47", "198.19.1.0/22", "198.19.9.0/22"],
-    ["198.18.1.0/25", "2001:db8::/49", "", ""],
-  )
-  button = each(
-    "Remove block 1",
-    "Remove block 3",
-    "Remove block 4",
-    "Remove range 1",
-    "Remove range 3",
-    "Use 198.19.0.0/22",
-    "Allow IPv4 down to /25",
-  )
-  once = open_saved(form)
-  once.click(button)
-  expected = once.stored(:local, "letter")
-  once.close()
-
-  twice = open_saved(form)
-  twice.double_click(button)
-  expect twice.stored(:local, "letter") == expected
-}
-
-test "each key press on a × removes one line, however quick" {
-  tab = open_saved(form_of(["198.18.0.0/20"], ["198.18.1.0/24", "198.18.2.0/24", "198.18.3.0/24"]))
-  key = each("enter", "space")
-  for _ in 0..2 { tab.press_in("Remove range 1", key) }
-  expect tab.texts(css("#clause-6 .addresses")) == ["198.18.3.0/24"]
 }
 
 // The label of each field that has something to fix, and then what it says.

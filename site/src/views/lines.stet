@@ -4,7 +4,7 @@ import ../document
 import ../rules/change { LineChange, is_whole_lines }
 import ../rules/form { Line, Section }
 import ./complaint { Complaint }
-import ./undo_keys { is_browser_undo }
+import ./controls { TextInput, VanishingButton }
 
 table hint(section: Section) -> Str {
   :held     => "A prefix, or its first address – last address, in IPv4 or IPv6. You can paste a whole list."
@@ -41,7 +41,7 @@ view LineRow(section: Section, at: Size, line: Line) {
   note_problem = document.letter.problem_at(:note(section, at))
 
   <li class="line-{section.name}" class.long={line.text.char_count() > 22}>
-    <input
+    <TextInput
       id="line-{section.name}-{at}"
       class="addresses"
       aria-label={name}
@@ -51,35 +51,32 @@ view LineRow(section: Section, at: Size, line: Line) {
       spellcheck="false"
       autocomplete="off"
       autocapitalize="off"
-      value={line.text}
-      on.input={if not is_browser_undo(event.handle) { make(:text(value)) }}
+      text={line.text}
+      on.typed={make(:text(value))}
       on.paste={
         if not is_whole_lines(event.text) { return }
         event.prevent_default()
         make(:paste(event.text))
       }
     />
-    <input
+    <TextInput
       id="note-{section.name}-{at}"
       class="note"
       aria-label="Note on {name.lower_ascii()}"
       aria-invalid={note_problem is not none}
       aria-describedby="about-note-{section.name}-{at}"
       placeholder="Note to print"
-      value={line.note}
-      on.input={if not is_browser_undo(event.handle) { make(:note(value)) }}
+      text={line.note}
+      on.typed={make(:note(value))}
     />
-    <button
+    <VanishingButton
       class="ghost icon"
       aria-label="Remove {name.lower_ascii()}"
-      on.click={
-        // By the second click of a double click, this is the next line's button.
-        if event.click_count <= 1 { make(:remove) }
-        Window.focus("add-{section.name}")
-      }
+      on.press={make(:remove)}
+      on.click={Window.focus("add-{section.name}")}
     >
       <Icon name={icons.x}/>
-    </button>
+    </VanishingButton>
     if problem is some(found) {
       <Complaint
         id="about-{section.name}-{at}"

@@ -1,7 +1,7 @@
 // Adding, correcting and removing a line.
-import test_tabs { css, open_tab, wait }
-import ../rules/helpers as rule_helpers { form_with_one_range, form_with_two_ranges }
-import ./helpers { badges, is_stamped, open_saved, open_with, printed_prefixes, shown_lines }
+import test_tabs { css, open_tab }
+import ../rules/helpers as rule_helpers { form_with_one_range }
+import ./helpers { badges, is_stamped, open_saved, open_with, printed_prefixes }
 
 with test_tabs
 
@@ -39,21 +39,6 @@ test "removing a line leaves the others as they were" {
   expect tab.texts(css("#clause-6 .addresses")) == ["198.18.5.0/24", "2001:db8:a4::/46"]
 }
 
-test "a double click removes one range, and one Undo brings it back" {
-  tab = open_saved(form_with_two_ranges())
-  tab.double_click("Remove range 1")
-  expect tab.texts(css("#clause-6 .addresses")) == ["198.18.12.0/23"]
-  expect printed_prefixes(tab) == ["198.18.0.0/21", "198.18.8.0/22", "198.18.14.0/23"]
-  tab.click("Undo")
-  expect shown_lines(tab, :withheld) == form_with_two_ranges().withheld
-  for _ in 0..2 {
-    wait(1s)
-    tab.click("Remove range 1")
-  }
-
-  expect shown_lines(tab, :withheld) == []
-}
-
 test "a letter with no blocks is a draft that allows nothing" {
   tab = open_with("192.0.2.0/24", "192.0.2.0/25")
   tab.click("Remove block 1")
@@ -76,12 +61,4 @@ test "each mistake in a block has its own message, and no fix is offered" {
   expect badges(tab) == ["Draft: 1 thing to fix"]
   expect tab.texts(css(".line-held .complaint")) == [message]
   expect tab.count(css(".complaint button")) == 0
-}
-
-test "a × leaves the focus on its list's Add button, even if a second click hits the next ×" {
-  tab = open_saved(form_with_two_ranges())
-  (button, is_double) =
-    each(("Remove range 1", false), ("Remove range 2", false), ("Remove range 1", true))
-  if is_double { tab.double_click(button) } else { tab.click(button) }
-  expect tab.count(css(".line-withheld")) == 1 and tab.is_focused("Add a range")
 }

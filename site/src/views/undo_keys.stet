@@ -1,5 +1,4 @@
 // The letter has one list of steps to undo, which the keys share with the buttons.
-import browser
 import widgets/shortcuts
 import ../document
 
@@ -14,10 +13,4 @@ pub fn undo_or_redo(key: KeyEvent) {
 fn are_keys_for_letter() -> Bool {
   is_in_trial = Window.find(".trial input", "").any(((_, is_focused)) => is_focused)
   not is_in_trial and Window.find("dialog[open]", "").is_empty()
-}
-
-// The browser's own steps know nothing of what the page has done to a field, and reach it from
-// anywhere. So the editor cancels them, and a field ignores one that couldn't be canceled.
-pub fn is_browser_undo(input: EventHandle) -> Bool {
-  browser.event_of(input)?.as<InputEvent>()?.input_type is some("historyUndo" | "historyRedo")
 }
