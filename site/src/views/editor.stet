@@ -7,6 +7,7 @@ import ../rules/prefix { Family, everything }
 import ../rules/wording { Clause }
 import ../shelf
 import ./controls { TextArea, TextInput, VanishingButton, cancel_browser_undo }
+import ./ids { caution_id, clause_id, field_id }
 import ./lines { Lines }
 
 pub view Editor() {
@@ -65,7 +66,7 @@ view Group(title: Str, clauses: [Clause], children: view()) {
           class="plain"
           aria-label="Show clause {number}"
           data-tip="Show clause {number}"
-          on.click={Window.scroll_to("clause-{number}")}
+          on.click={Window.scroll_to(clause_id(number))}
         >
           "{number}"
         </button>
@@ -79,7 +80,7 @@ view Group(title: Str, clauses: [Clause], children: view()) {
 }
 
 view CautionNote(at: Size, found: Caution) {
-  <div id="caution-{at}" class="alert warning caution" tabindex="-1">
+  <div id={caution_id(at)} class="alert warning caution" tabindex="-1">
     <span>{found.message}</span>
     if found.remedy is some(remedy) {
       <VanishingButton class="small" on.press={document.make(remedy.change)}>
@@ -151,7 +152,7 @@ view TextField(field: Field, is_wide: Bool = false) {
         />
       } else {
         <TextInput
-          id="field-{field.name}"
+          id={field_id(:field(field))}
           class="one-line"
           type={if field is :issued | :starts | :ends { "date" } else { "text" }}
           aria-invalid={problem is not none}

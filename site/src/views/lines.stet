@@ -5,6 +5,7 @@ import ../rules/change { LineChange, is_whole_lines }
 import ../rules/form { Line, Section }
 import ./complaint { Complaint }
 import ./controls { TextInput, VanishingButton }
+import ./ids { add_button_id, field_id }
 
 table hint(section: Section) -> Str {
   :held     => "A prefix, or its first address – last address, in IPv4 or IPv6. You can paste a whole list."
@@ -14,7 +15,7 @@ table hint(section: Section) -> Str {
 pub view Lines(section: Section) {
   fn add_line() {
     document.make(:add_line(section))
-    Window.focus("line-{section.name}-{document.letter.form.lines(section).size - 1}")
+    Window.focus(field_id(:line(section, document.letter.form.lines(section).size - 1)))
   }
 
   lines = document.letter.form.lines(section)
@@ -26,7 +27,7 @@ pub view Lines(section: Section) {
     <Complaint message={problem.message} fixes={[]}/>
   }
   <footer>
-    <button id="add-{section.name}" class="small" on.click={add_line()}>
+    <button id={add_button_id(section)} class="small" on.click={add_line()}>
       <Icon name={icons.plus}/>"Add a {section.noun.lower_ascii()}"
     </button>
     <small class="muted">{hint(section)}</small>
@@ -42,7 +43,7 @@ view LineRow(section: Section, at: Size, line: Line) {
 
   <li class="line-{section.name}" class.long={line.text.char_count() > 22}>
     <TextInput
-      id="line-{section.name}-{at}"
+      id={field_id(:line(section, at))}
       class="addresses"
       aria-label={name}
       aria-invalid={problem is not none}
@@ -60,7 +61,7 @@ view LineRow(section: Section, at: Size, line: Line) {
       }
     />
     <TextInput
-      id="note-{section.name}-{at}"
+      id={field_id(:note(section, at))}
       class="note"
       aria-label="Note on {name.lower_ascii()}"
       aria-invalid={note_problem is not none}
@@ -73,7 +74,7 @@ view LineRow(section: Section, at: Size, line: Line) {
       class="ghost icon"
       aria-label="Remove {name.lower_ascii()}"
       on.press={make(:remove)}
-      on.click={Window.focus("add-{section.name}")}
+      on.click={Window.focus(add_button_id(section))}
     >
       <Icon name={icons.x}/>
     </VanishingButton>
@@ -85,7 +86,7 @@ view LineRow(section: Section, at: Size, line: Line) {
         fixes={found.fixes}
         on.fix={
           make(:fix(value))
-          Window.focus("line-{section.name}-{at}")
+          Window.focus(field_id(:line(section, at)))
         }
       />
     }

@@ -4,6 +4,7 @@ import ../rules/form { Section }
 import ../rules/letter { Letter }
 import ../rules/wording { Clause, date_text, or_gap, unread_lines, withheld_items, wording }
 import ./changes { Changes }
+import ./ids { clause_id }
 import ./item { ItemLine }
 import ./rulers { Rulers }
 import ./schedule { Schedule }
@@ -57,7 +58,7 @@ view ClauseBox(letter: Letter, clause: Clause, children: view()) {
   number = clause.number_in(letter)
 
   <section
-    id="clause-{number}"
+    id={clause_id(number)}
     class="clause clause-{clause.name}"
     class.cited={probe.cites("{number}")}
   >

@@ -3,6 +3,7 @@ import icons { Icon }
 import ../document
 import ../rules/problem { Problem }
 import ./copy_dialog { CopyDialog }
+import ./ids { add_button_id, caution_id, field_id }
 import ./letters { Letters }
 
 pub view Toolbar() {
@@ -54,7 +55,7 @@ view Readiness() {
       <span class="badge success">"Ready to sign"</span>
     }
     if not document.cautions.is_empty() {
-      <button class="plain" data-tip="Go to the first" on.click={Window.focus("caution-0")}>
+      <button class="plain" data-tip="Go to the first" on.click={Window.focus(caution_id(0))}>
         <span class="badge warning">{document.cautions.size.with_noun("caution", "cautions")}</span>
       </button>
     }
@@ -63,9 +64,8 @@ view Readiness() {
 
 fn go_to(problem: Problem) {
   Window.focus(match problem.spot {
-    :field(field) => "field-{field.name}"
-    :line(section, _) if document.letter.form.lines(section).is_empty() => "add-{section.name}"
-    :line(section, at) => "line-{section.name}-{at}"
-    :note(section, at) => "note-{section.name}-{at}"
+    // An empty list has no field to go to.
+    :line(section, _) if document.letter.form.lines(section).is_empty() => add_button_id(section)
+    else => field_id(problem.spot)
   })
 }

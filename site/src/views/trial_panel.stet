@@ -6,6 +6,7 @@ import ../rules/trial { Verdict, examples }
 import ../rules/wording { wording }
 import ./complaint { Complaint }
 import ./day_field { DayField }
+import ./ids { clause_id }
 
 pub view TrialPanel() {
   <section class="trial dark" aria-label="Trial">
@@ -69,7 +70,7 @@ view Decision(verdict: Verdict) {
       <p>
         <strong>
           "{outcome} by "
-          <button class="link" on.click={Window.scroll_to("clause-{verdict.clause.number}")}>
+          <button class="link" on.click={Window.scroll_to(clause_id(verdict.clause.number))}>
             "clause {verdict.citation()}"
           </button>
         </strong>
