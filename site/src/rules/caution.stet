@@ -2,6 +2,7 @@
 import time { Date }
 import ./amount { amount }
 import ./change { Change }
+import ./clause { Clause }
 import ./form { Section }
 import ./grant { Grant }
 import ./letter { Letter }
@@ -10,7 +11,7 @@ import ./mention { begins_with_address, ranges_named }
 import ./notation { prefix_text, range_text }
 import ./prefix { Family, covers, touches }
 import ./remainder { remainder }
-import ./wording { Clause, date_text }
+import ./wording { date_text }
 
 pub data Remedy { label: Text, change: Change }
 

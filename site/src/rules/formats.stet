@@ -1,14 +1,15 @@
 // The letter as text to paste into a ticket, or as a filter for the carrier's router.
 import fnv
 import ./cisco
+import ./clause { Clause, clauses }
 import ./grant { Grant }
 import ./junos
 import ./letter { Letter }
 import ./notation { prefix_text }
 import ./prefix { Prefix }
 import ./wording {
-  Clause, Item, Listing, changed_terms, listings, clauses, date_text, entries, held_items, or_gap,
-  totals, unread_lines, withheld_items, wording,
+  Item, Listing, changed_terms, date_text, entries, held_items, listings, or_gap, totals,
+  unread_lines, withheld_items, wording,
 }
 
 pub table Format | title: Str {

@@ -3,17 +3,18 @@ import time { Date }
 import unicode
 import ./advice { asn_advice, date_advice, explain, suggest }
 import ./asn { Asn, read_asn }
+import ./clause { FixedClause }
 import ./form { Form }
 import ./grant { Grant }
 import ./letter { Letter, is_clear_of_withheld }
 import ./notation { prefix_text, range_text, read_prefix, spells_prefix }
 import ./prefix { Address, Prefix, covers, touches }
-import ./wording { Clause, date_text, origin_text }
+import ./wording { date_text, origin_text }
 
 // The trial as it's typed. A blank origin or day isn't checked.
 pub data Trial { route: Text = "", origin: Text = "", day: Text = "" }
 
-pub data Verdict { route: Prefix, clause: Clause, item: Size? = none, reason: Text }
+pub data Verdict { route: Prefix, clause: FixedClause, item: Size? = none, reason: Text }
 
 pub type Answer = idle | unclear(message: Text, fixes: List<Text>) | verdict(Verdict)
 
@@ -25,11 +26,11 @@ pub fn Verdict.citation(self) -> Text {
   claim match (@clause, @item) {
     (:withheld, some(at)) => result == "6.{at + 1}"
     (:prefixes, some(at)) => result == "7.{at + 1}"
-    (_, none) => result == "{@clause.number}"
+    (_, none) => result == "{@clause.number()}"
     else => true
   }
 
-  if @item is some(at) { @clause.item(at) } else { "{@clause.number}" }
+  if @item is some(at) { @clause.item(at) } else { "{@clause.number()}" }
 }
 
 pub spec fn is_readable(trial: Trial) -> Bool {

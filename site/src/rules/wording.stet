@@ -4,6 +4,7 @@ import time { Date }
 import zone
 import ./amount { amount }
 import ./asn { read_asn }
+import ./clause { Clause }
 import ./difference { difference }
 import ./form { Form, Party, Section }
 import ./grant { Grant, is_all_granted }
@@ -13,31 +14,6 @@ import ./line_checks { block_on, mistake_on, range_on }
 import ./notation { prefix_text, range_text, span_text, spells_prefix }
 import ./prefix { Family, Prefix }
 import ./remainder { remainder }
-
-pub table Clause | number: Int | title: Str {
-  holder         | 1           | "The Holder"
-  carrier        | 2           | "The Carrier"
-  term           | 3           | "Term"
-  authority      | 4           | "Authority"
-  held           | 5           | "Blocks held"
-  withheld       | 6           | "Ranges withheld"
-  prefixes       | 7           | "Prefixes covered"
-  smallest       | 8           | "Smallest pieces"
-  replaced       | 9           | "Letter replaced"
-  signature      | 9           | "Signature"
-}
-
-pub fn clauses(letter: Letter) -> List<Clause> {
-  Clause.all.filter(clause => clause != :replaced or letter.earlier is not none)
-}
-
-// Only the signature's number depends on the letter, since it moves down in a replacement.
-pub fn Clause.number_in(self, letter: Letter) -> Int {
-  if self == :signature and letter.earlier is not none { @number + 1 } else { @number }
-}
-
-// The number of the clause's item at this position, such as "7.1".
-pub fn Clause.item(self, at: Size) -> Text { "{@number}.{at + 1}" }
 
 // This stands for whatever hasn't been filled in, or can't be read.
 const gap = "________"
@@ -51,7 +27,7 @@ pub fn wording(letter: Letter, clause: Clause) -> Text {
     :term =>
       "This letter is in force from {date_text(form.starts)} through {date_text(form.ends)}, "
         + "unless the Holder revokes it sooner in writing."
-    :authority => "The Holder authorizes the Carrier to announce the prefixes in clause {Clause.prefixes.number} "
+    :authority => "The Holder authorizes the Carrier to announce the prefixes in clause {Clause.prefixes.number()} "
       + "to its peers, customers and upstream providers, with {origin_text(letter)} as their only origin."
     :held => "The Holder declares that it holds these blocks. This letter permits no route with an address outside them."
     :withheld if form.withheld.all(line => line.is_unused()) => "No range is withheld."
@@ -60,9 +36,9 @@ pub fn wording(letter: Letter, clause: Clause) -> Text {
     :prefixes if letter.grant.prefixes.is_empty() =>
       "No address is both held and not withheld, so nothing may be announced."
     :prefixes => "These are exactly the blocks held, less the ranges withheld. "
-      + "Each may be announced whole or in pieces, subject to clause {Clause.smallest.number}."
+      + "Each may be announced whole or in pieces, subject to clause {Clause.smallest.number()}."
     :smallest => "No route may be more specific than /{form.limits.ipv4} in IPv4 or /{form.limits.ipv6} in IPv6, "
-      + "even if clause {Clause.prefixes.number} lists it."
+      + "even if clause {Clause.prefixes.number()} lists it."
     :replaced => "From its first day, this letter replaces and revokes the letter "
       + "{dated(letter.earlier else panic("only a replacement has this clause"))}."
     // The signature may be printed on a sheet of its own, so it says which letter it's for.

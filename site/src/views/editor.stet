@@ -2,9 +2,9 @@
 import ../document
 import ../rules/amount { amount }
 import ../rules/caution { Caution }
+import ../rules/clause { Clause, clauses }
 import ../rules/form { Field }
 import ../rules/prefix { Family, everything }
-import ../rules/wording { Clause }
 import ../shelf
 import ./controls { TextArea, TextInput, VanishingButton, cancel_browser_undo }
 import ./ids { caution_id, clause_id, field_id }
@@ -26,9 +26,9 @@ pub view Editor() {
     if shelf.is_any_left_out {
       <p class="alert warning caution">"Some saved letters couldn't be read, and aren't listed."</p>
     }
-    <Group title="Blocks held" clauses={[:held]}><Lines section={:held}/></Group>
-    <Group title="Ranges withheld" clauses={[:withheld]}><Lines section={:withheld}/></Group>
-    <Group title="Smallest pieces" clauses={[:smallest]}>
+    <Group title="Blocks held" fills={[:held]}><Lines section={:held}/></Group>
+    <Group title="Ranges withheld" fills={[:withheld]}><Lines section={:withheld}/></Group>
+    <Group title="Smallest pieces" fills={[:smallest]}>
       <div class="fields even">
         <label>
           "Smallest in IPv4"
@@ -44,9 +44,9 @@ pub view Editor() {
         </label>
       </div>
     </Group>
-    <Group title="Parties" clauses={[:holder, :carrier, :authority]}><Parties/></Group>
-    <Group title="Dates" clauses={[:term, :replaced]}><Dates/></Group>
-    <Group title="Signature" clauses={[:signature]}>
+    <Group title="Parties" fills={[:holder, :carrier, :authority]}><Parties/></Group>
+    <Group title="Dates" fills={[:term, :replaced]}><Dates/></Group>
+    <Group title="Signature" fills={[:signature]}>
       <div class="fields even">
         <TextField field={:signer}/>
         <TextField field={:signer_title}/>
@@ -56,11 +56,12 @@ pub view Editor() {
   </div>
 }
 
-view Group(title: Str, clauses: [Clause], children: view()) {
+// The fields that fill in these clauses, and then any cautions about them.
+view Group(title: Str, fills: [Clause], children: view()) {
   <section>
     <header>
       <h2>{title}</h2>
-      for clause in wording.clauses(document.letter).filter(it => clauses.has(it)) {
+      for clause in clauses(document.letter).filter(it => fills.has(it)) {
         number = clause.number_in(document.letter)
         <button
           class="plain"
@@ -74,7 +75,7 @@ view Group(title: Str, clauses: [Clause], children: view()) {
     </header>
     children()
     for at, found in document.cautions key at {
-      if clauses.has(found.clause) { <CautionNote at={at} found={found}/> }
+      if fills.has(found.clause) { <CautionNote at={at} found={found}/> }
     }
   </section>
 }

@@ -1,8 +1,9 @@
 // The letter as it's printed: a form of numbered boxes.
 import ../probe
+import ../rules/clause { Clause }
 import ../rules/form { Section }
 import ../rules/letter { Letter }
-import ../rules/wording { Clause, date_text, or_gap, unread_lines, withheld_items, wording }
+import ../rules/wording { date_text, or_gap, unread_lines, withheld_items, wording }
 import ./changes { Changes }
 import ./ids { clause_id }
 import ./item { ItemLine }

@@ -1,15 +1,16 @@
 // Each block that's held, drawn as a ruler that's hatched where permission stops.
 import ../probe
+import ../rules/clause { Clause, FixedClause }
 import ../rules/grant { Grant }
 import ../rules/letter { Letter }
 import ../rules/notation { address_text, prefix_text }
 import ../rules/prefix { Prefix }
 import ../rules/ruler { Stretch, divisions, is_readable, place, stretches, supplement }
-import ../rules/wording { Clause, held_items }
+import ../rules/wording { held_items }
 import ./figures { Figures }
 import ./item { ItemLine }
 
-table Shading | class: Literal | meaning: Str            | clause: Clause {
+table Shading | class: Literal | meaning: Str            | clause: FixedClause {
   plain       | "permitted"    | "May be announced"      | :prefixes
   hatched     | "withheld"     | "Withheld"              | :withheld
   crossed     | "too-small"    | "Too small to announce" | :smallest
@@ -124,7 +125,7 @@ view Detail(grant: Grant, block: Prefix, area: Prefix) {
 view Legend() {
   <ul class="legend">
     for shading in Shading.all {
-      <li><i class={shading.class}></i>"{shading.meaning} (clause {shading.clause.number})"</li>
+      <li><i class={shading.class}></i>"{shading.meaning} (clause {shading.clause.number()})"</li>
     }
   </ul>
 }

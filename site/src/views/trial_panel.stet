@@ -70,7 +70,7 @@ view Decision(verdict: Verdict) {
       <p>
         <strong>
           "{outcome} by "
-          <button class="link" on.click={Window.scroll_to(clause_id(verdict.clause.number))}>
+          <button class="link" on.click={Window.scroll_to(clause_id(verdict.clause.number()))}>
             "clause {verdict.citation()}"
           </button>
         </strong>
