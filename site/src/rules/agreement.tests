@@ -4,8 +4,8 @@ import ./grant { Limits }
 import ./helpers { form_of }
 import ./letter { Letter }
 import ./ruler { place, stretches }
+import ./schedule { entries }
 import ./trial { Trial, answer }
-import ./wording { entries }
 
 type Host = Int where 0 <= it < 32
 type HostBits = Int where 0 <= it <= 5

@@ -2,15 +2,15 @@
 import fnv
 import ./cisco
 import ./clause { Clause, clauses }
+import ./difference_wording { Listing, changed_terms, listings }
 import ./grant { Grant }
+import ./items { Item, held_items, unread_lines, withheld_items }
 import ./junos
 import ./letter { Letter }
 import ./notation { prefix_text }
 import ./prefix { Prefix }
-import ./wording {
-  Item, Listing, changed_terms, date_text, entries, held_items, listings, or_gap, totals,
-  unread_lines, withheld_items, wording,
-}
+import ./schedule { entries, totals }
+import ./wording { date_text, or_gap, wording }
 
 pub table Format | title: Str {
   text           | "Plain text"

@@ -4,13 +4,14 @@ import addr { Net }
 import big { Nat }
 import ./formats { Format, written }
 import ./grant { Limits }
+import ./items { held_items, withheld_items }
 import ./letter { Letter }
 import ./model { Gap, Model, Scatter, Sketch, extremes, is_legible, net_around, width_of }
 import ./notation { prefix_text }
 import ./prefix { Prefix }
 import ./ruler { place, stretches, supplement }
+import ./schedule { entries, totals }
 import ./trial { Trial, answer }
-import ./wording { entries, held_items, totals, withheld_items }
 
 test "the lists and the totals are the model's" (sketch: Sketch) { expect_lists(sketch.model()) }
 

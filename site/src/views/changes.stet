@@ -1,6 +1,6 @@
 // What a replacement changes, which is the rest of its clause 9.
+import ../rules/difference_wording { changed_terms, listings }
 import ../rules/letter { Letter }
-import ../rules/wording { changed_terms, listings }
 import ./figures { Figures }
 
 pub view Changes(letter: Letter, earlier: Letter) {

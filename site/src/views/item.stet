@@ -1,5 +1,5 @@
 import ../probe
-import ../rules/wording { Item }
+import ../rules/items { Item }
 import ./figures { Figures }
 
 pub view ItemLine(item: Item) {

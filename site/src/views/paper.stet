@@ -2,8 +2,9 @@
 import ../probe
 import ../rules/clause { Clause }
 import ../rules/form { Section }
+import ../rules/items { unread_lines, withheld_items }
 import ../rules/letter { Letter }
-import ../rules/wording { date_text, or_gap, unread_lines, withheld_items, wording }
+import ../rules/wording { date_text, or_gap, wording }
 import ./changes { Changes }
 import ./ids { clause_id }
 import ./item { ItemLine }

@@ -2,11 +2,11 @@
 import ../probe
 import ../rules/clause { Clause, FixedClause }
 import ../rules/grant { Grant }
+import ../rules/items { held_items }
 import ../rules/letter { Letter }
 import ../rules/notation { address_text, prefix_text }
 import ../rules/prefix { Prefix }
 import ../rules/ruler { Stretch, divisions, is_readable, place, stretches, supplement }
-import ../rules/wording { held_items }
 import ./figures { Figures }
 import ./item { ItemLine }
 

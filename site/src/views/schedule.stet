@@ -2,7 +2,7 @@
 import extra/data_table { column }
 import ../probe
 import ../rules/grant { Grant }
-import ../rules/wording { entries, totals }
+import ../rules/schedule { entries, totals }
 import ./figures { Figures }
 
 pub view Schedule(grant: Grant) {
