@@ -64,6 +64,12 @@ pub fn Letter.new(form: Form, earlier: Form? = none) -> Letter {
     any line in form.withheld { not is_bare(line) and range_on(line) == range }
   }
 
+  prove every line in form.withheld { problems.size > 0 or is_bare(line) or takes_from(held, line) }
+
+  prove every range in withheld {
+    problems.size > 0 or any address: Address { range.has(address) and covers(held, address) }
+  }
+
   Letter { form, earlier, grant: Grant(held, withheld, form.limits), problems }
 }
 
