@@ -46,7 +46,8 @@ fn list_for(grant: Grant, family: Family) -> List<Rule> {
     if route.family == family { passes(result, route) == grant.allows(route) }
   }
 
-  permits = grant.announceable(family)
+  permits = grant.usable()
+    .filter(entry => entry.family == family)
     .map(entry => Rule { action: :permit, prefix: entry, longest: grant.longest_piece(entry) })
 
   prove every route: Prefix {

@@ -35,6 +35,9 @@ pub fn Clause.number(self) -> Int {
 // The number of the clause's item at this position, such as "7.1".
 pub fn Clause.item(self, at: Size) -> Text {
   proved require self != :signature
+  claim if self == :held { result == "5.{at + 1}" }
+  claim if self == :withheld { result == "6.{at + 1}" }
+  claim if self == :prefixes { result == "7.{at + 1}" }
 
   "{@number()}.{at + 1}"
 }

@@ -1,16 +1,10 @@
 // What a replacement changes for the carrier.
-import ./grant { Grant }
+import ./grant { Grant, is_usable }
 import ./prefix { Address, Prefix, covers, touches }
 import ./remainder { are_apart, remainder }
 
 // Each list is in order of address, with IPv4 first.
 pub data Difference { withdrawn: List<Prefix>, added: List<Prefix>, no_longer_whole: List<Prefix> }
-
-pub spec fn is_usable(grant: Grant, address: Address) -> Bool {
-  any entry in grant.prefixes {
-    entry.contains(address) and entry.length() <= grant.limits.longest(entry.family)
-  }
-}
 
 pub spec fn is_lost(from: Grant, to: Grant, address: Address) -> Bool {
   is_usable(from, address) and not is_usable(to, address)
@@ -54,7 +48,7 @@ pub fn difference(before: Grant, after: Grant) -> Difference {
     }
   }
 
-  (was_usable, now_usable) = (usable(before), usable(after))
+  (was_usable, now_usable) = (before.usable(), after.usable())
   withdrawn = remainder(was_usable, now_usable)
   prove every piece: Prefix {
     touches(withdrawn, piece) == has_lost_address(before, after, piece)
@@ -73,6 +67,12 @@ pub fn difference(before: Grant, after: Grant) -> Difference {
     allowed_is_usable(after, route)
   }
 
+  prove every piece: Prefix {
+    covers(withdrawn, piece) == every address: Address {
+      if piece.contains(address) { is_lost(before, after, address) }
+    }
+  }
+
   Difference {
     withdrawn,
     added: remainder(now_usable, was_usable),
@@ -80,12 +80,6 @@ pub fn difference(before: Grant, after: Grant) -> Difference {
       entry => touches(withdrawn, entry) and not covers(withdrawn, entry)
     ),
   }
-}
-
-fn usable(grant: Grant) -> List<Prefix> {
-  claim every address: Address { covers(result, address) == is_usable(grant, address) }
-
-  grant.prefixes.filter(entry => entry.length() <= grant.limits.longest(entry.family))
 }
 
 proof fn touching_is_losing(from: Grant, to: Grant, lost: [Prefix], piece: Prefix) {

@@ -64,6 +64,12 @@ pub spec fn Grant.allows(self, route: Prefix) -> Bool {
   is_all_granted(@held, @withheld, route) and route.length() <= @limits.longest(route.family)
 }
 
+pub spec fn is_usable(grant: Grant, address: Address) -> Bool {
+  any entry in grant.prefixes {
+    entry.contains(address) and entry.length() <= grant.limits.longest(entry.family)
+  }
+}
+
 pub fn Grant.new(held: [Prefix], withheld: [Range], limits: Limits) -> Grant {
   claim result.held == held and result.withheld == withheld and result.limits == limits
 
@@ -116,15 +122,12 @@ pub fn Grant.rule(self, route: Prefix) -> Ruling {
   :withheld(range)
 }
 
-// The entries of one family that aren't too small for the carrier to announce.
-pub fn Grant.announceable(self, family: Family) -> List<Prefix> {
-  claim every entry in result {
-    entry.family == family and entry.length() <= @limits.longest(family)
-  }
-
+// The entries that aren't too small for the carrier to announce.
+pub fn Grant.usable(self) -> List<Prefix> {
+  claim every address: Address { covers(result, address) == is_usable(self, address) }
+  claim every entry in result { entry.length() <= @limits.longest(entry.family) }
   claim every route: Prefix {
-    (covers(result, route) and route.length() <= @limits.longest(family))
-      == (route.family == family and @allows(route))
+    (covers(result, route) and route.length() <= @limits.longest(route.family)) == @allows(route)
   }
 
   claim are_apart(result)
@@ -135,7 +138,7 @@ pub fn Grant.announceable(self, family: Family) -> List<Prefix> {
     prove @rule(route) is :permitted(_) | :too_small(_)
   }
 
-  @prefixes.filter(entry => entry.family == family and @rule(entry) is :permitted(_))
+  @prefixes.filter(entry => entry.length() <= @limits.longest(entry.family))
 }
 
 // The longest that a piece of the entry may be, or none if the entry can't be split.

@@ -2,6 +2,7 @@
 import ./grant { Grant }
 import ./notation { prefix_text }
 import ./prefix { Family, Prefix, covers }
+import ./remainder { are_apart }
 
 // `longest` is the number after "upto", and none stands for "exact".
 pub data RouteFilter { prefix: Prefix, longest: Int? }
@@ -48,7 +49,8 @@ fn term_for(grant: Grant, family: Family) -> Term {
       == (route.family == family and grant.allows(route))
   }
 
-  entries = grant.announceable(family)
+  entries = grant.usable().filter(entry => entry.family == family)
+  prove are_apart(entries)
   filters = entries.map(entry => RouteFilter { prefix: entry, longest: grant.longest_piece(entry) })
 
   prove every route: Prefix {

@@ -37,21 +37,28 @@ fn entry_at(grant: Grant, at: Size) -> Entry {
   claim is_row_for(grant, at, result)
 
   listed = grant.prefixes[at]
-  prove is_all_granted(grant.held, grant.withheld, listed)  // This makes the proof much quicker.
+  is_too_small = grant.rule(listed) is :too_small(_)
+  proof an_entry_is_allowed_or_too_small(grant, at)
   Entry {
     number: Clause.prefixes.item(at),
     prefix: prefix_text(listed),
     span: span_text(listed.first(), listed.last()),
     amount: amount([listed], listed.family),
-    terms: terms(grant, listed),
-    is_too_small: grant.rule(listed) is :too_small(_),
+    terms: if is_too_small { "no, too small" } else { lengths_text(grant, listed) },
+    is_too_small,
   }
 }
 
-fn terms(grant: Grant, listed: Prefix) -> Text {
-  if grant.rule(listed) is :too_small(_) { return "no, too small" }
-  longest = grant.limits.longest(listed.family)
-  if listed.length() == longest { "/{longest} only" } else { "/{listed.length()} to /{longest}" }
+proof fn an_entry_is_allowed_or_too_small(grant: Grant, at: Size) {
+  require at < grant.prefixes.size
+  claim (grant.rule(grant.prefixes[at]) is :too_small(_)) != grant.allows(grant.prefixes[at])
+
+  prove is_all_granted(grant.held, grant.withheld, grant.prefixes[at])
+}
+
+fn lengths_text(grant: Grant, listed: Prefix) -> Text {
+  longest = grant.longest_piece(listed) else return "/{listed.length()} only"
+  "/{listed.length()} to /{longest}"
 }
 
 // The subtraction in figures, for each family that she holds.
