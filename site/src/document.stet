@@ -2,8 +2,8 @@
 import storage
 import extra/undo { History }
 import ./rules/caution
-import ./rules/change { Change, continues }
 import ./rules/form { Form, SavedLetter }
+import ./rules/form_change { Change, continues }
 import ./rules/letter { Letter }
 import ./rules/samples { Sample }
 import ./shelf

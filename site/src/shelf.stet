@@ -3,9 +3,9 @@
 import locale
 import storage
 import time
-import uuid { Uuid }
-import ./rules/change { Change, apply }
+import uuid
 import ./rules/form { SavedLetter }
+import ./rules/form_change { Change, apply }
 import ./rules/samples { Sample }
 
 // The first letter stays in the slot where the page kept its only one. So there's nothing to move,

@@ -1,9 +1,9 @@
 // Things that don't make the letter a draft, but that she probably didn't mean.
 import time { Date }
 import ./amount { amount }
-import ./change { Change }
 import ./clause { Clause }
 import ./form { Section }
+import ./form_change { Change }
 import ./grant { Grant }
 import ./letter { Letter }
 import ./line_checks { are_blocks_known }

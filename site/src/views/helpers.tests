@@ -77,7 +77,9 @@ pub fn open_replacement() -> BrowserTab {
 }
 
 // Clause 9's three lists, and then its sentences.
-pub fn changes(tab: BrowserTab) -> List<Text> { tab.texts(css("#clause-9 :is(dd, .changed-term)")) }
+pub fn differences(tab: BrowserTab) -> List<Text> {
+  tab.texts(css("#clause-9 :is(dd, .changed-term)"))
+}
 
 // A sheet's width is that inside its margins. The three windows before the phones are the narrowest
 // that have each of the page's layouts.

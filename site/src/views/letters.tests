@@ -2,7 +2,7 @@ import test_tabs { BrowserTab, css, open_tab, role, wait }
 import ../rules/form { Form }
 import ../rules/helpers as rule_helpers { form_in_force, form_of, form_with_one_range }
 import ./helpers {
-  add_sample, badges, changes, delete_letter, listed, must_stop, open_letter, open_replacement,
+  add_sample, badges, delete_letter, differences, listed, must_stop, open_letter, open_replacement,
   open_saved, paper, printed_prefixes,
 }
 
@@ -185,7 +185,7 @@ test "a replacement remembers the earlier letter as it stood, in its file too" {
   other.click("Replace this letter")
   other.type("Reference", "R3")
   expect other.has_text(css("#clause-9"), "the letter dated 1 March 2027 (reference R2).")
-  expect changes(other) == ["None", "None", "None"]
+  expect differences(other) == ["None", "None", "None"]
 }
 
 test "a replacement goes by a block's addresses, and its file keeps how they were typed" {
@@ -193,9 +193,9 @@ test "a replacement goes by a block's addresses, and its file keeps how they wer
   tab.click("Replace this letter")
   tab.type("Reference", "R2")
   tab.type("Block 1", "198.18.0.0 - 198.18.15.255")
-  expect changes(tab) == ["None", "None", "None"]
+  expect differences(tab) == ["None", "None", "None"]
   tab.type("Block 1", "198.18.0.0 - 198.18.7.255")
-  expect changes(tab) == ["198.18.8.0/21", "None", "{must_stop} 198.18.0.0/20"]
+  expect differences(tab) == ["198.18.8.0/21", "None", "{must_stop} 198.18.0.0/20"]
 
   other = open_tab("/", browser: "other")
   choose_file(other, saved_file(tab))
@@ -204,7 +204,7 @@ test "a replacement goes by a block's addresses, and its file keeps how they wer
   // The earlier letter in a file may be typed that way too.
   other.click("Replace this letter")
   choose_file(tab, saved_file(other))
-  expect listed(tab).size == 3 and changes(tab) == ["None", "None", "None"]
+  expect listed(tab).size == 3 and differences(tab) == ["None", "None", "None"]
 }
 
 test "a file adds a letter just as it was typed, and one that isn't whole changes nothing" {

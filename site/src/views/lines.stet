@@ -1,8 +1,9 @@
 // The editable list of blocks held, or of ranges withheld.
 import icons { Icon }
 import ../document
-import ../rules/change { LineChange, is_whole_lines }
 import ../rules/form { Line, Section }
+import ../rules/form_change { LineChange }
+import ../rules/paste { is_whole_lines }
 import ./complaint { Complaint }
 import ./controls { TextInput, VanishingButton }
 import ./ids { add_button_id, field_id }

@@ -5,7 +5,7 @@ import ../rules/form { Section }
 import ../rules/items { unread_lines, withheld_items }
 import ../rules/letter { Letter }
 import ../rules/wording { date_text, or_gap, wording }
-import ./changes { Changes }
+import ./difference { Difference }
 import ./ids { clause_id }
 import ./item { ItemLine }
 import ./rulers { Rulers }
@@ -31,7 +31,7 @@ pub view Paper(letter: Letter) {
       <ClauseBox letter={letter} clause={:smallest}/>
       if letter.replaced() is some(earlier) {
         <ClauseBox letter={letter} clause={:replaced}>
-          <Changes letter={letter} earlier={earlier}/>
+          <Difference letter={letter} earlier={earlier}/>
         </ClauseBox>
       }
       <ClauseBox letter={letter} clause={:signature}><Signature letter={letter}/></ClauseBox>

@@ -1,9 +1,9 @@
-// What a replacement changes, which is the rest of its clause 9.
+// The difference that a replacement makes, which is the rest of its clause 9.
 import ../rules/difference_wording { changed_terms, listings }
 import ../rules/letter { Letter }
 import ./figures { Figures }
 
-pub view Changes(letter: Letter, earlier: Letter) {
+pub view Difference(letter: Letter, earlier: Letter) {
   <dl>
     for listing in listings(earlier.grant, letter.grant) {
       <div class="listing">

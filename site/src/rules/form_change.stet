@@ -1,7 +1,7 @@
 // Every way in which a form can be changed.
-import unicode
 import ./form { Field, Form, Line, Origin, Section }
 import ./grant { Ipv4Length, Ipv6Length }
+import ./paste { pasted_lines }
 
 pub type Change =
   | text(Field, Text)
@@ -43,27 +43,6 @@ fn change_line(edit lines: List<Line>, at: Size, change: LineChange) {
 fn paste_after(edit lines: List<Line>, at: Size, text: Str) {
   for count, line in pasted_lines(text) { lines.insert(at + count + 1, line) }
   if lines[at].is_unused() { _ = lines.remove(at) }
-}
-
-// Whether pasted text becomes lines of its own. One row with no note doesn't, since it may be just
-// part of an address, which belongs at the cursor.
-pub fn is_whole_lines(text: Str) -> Bool {
-  lines = pasted_lines(text)
-  lines.size > 1 or lines.any(line => not line.note.is_blank())
-}
-
-// Every kind of line break ends a row, or the rows after it would vanish into a note.
-fn pasted_lines(text: Str) -> List<Line> {
-  rows = unicode.split_where(text, char => char is '\n'..='\r' | '\u{85}' | '\u{2028}' | '\u{2029}')
-  rows.filter(row => not row.is_blank()).map(row => line_of(row.trim()))
-}
-
-const note_marks = ascii_set("#\t")
-
-// Whatever follows a row's first # or tab is its note.
-fn line_of(row: Str) -> Line {
-  split = row.find_in(note_marks) else return Line { text: row }
-  Line { text: row[..split].trim(), note: row[split + 1..].trim() }
 }
 
 // Whether `next` is more typing in the same place, so that one Undo should take back both.
