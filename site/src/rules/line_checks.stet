@@ -16,6 +16,7 @@ pub spec fn takes_from(blocks: [Prefix], line: Line) -> Bool {
 
 pub fn block_on(line: Line) -> Prefix? {
   claim every block: Prefix { (result == block) == spells_block(line.text, block) }
+  claim if is_bare(line) { result is none }
 
   read_block(line.text) catch _ { return none }
 }
@@ -27,6 +28,11 @@ pub fn range_on(line: Line) -> Range? {
 }
 
 pub fn mistake_on(line: Line, section: Section) -> Mistake? {
+  claim (result is none) == match section {
+    :held => block_on(line) is not none
+    :withheld => range_on(line) is not none
+  }
+
   match section {
     :held => _ = read_block(line.text) catch mistake { return mistake }
     :withheld => _ = read_range(line.text) catch mistake { return mistake }
@@ -38,7 +44,7 @@ pub fn mistake_on(line: Line, section: Section) -> Mistake? {
 pub fn held_problems(form: Form) -> List<Problem> {
   claim result.is_empty()
     == ((any line in form.held { not line.is_unused() }) and every line in form.held {
-      line.is_unused() or (mistake_on(line, :held) is none and not begins_with_address(line.note))
+      line.is_unused() or (block_on(line) is not none and not begins_with_address(line.note))
     })
 
   if form.held.all(line => line.is_unused()) {
@@ -58,7 +64,7 @@ pub fn held_problems(form: Form) -> List<Problem> {
 pub fn withheld_problems(form: Form, blocks: [Prefix]) -> List<Problem> {
   claim result.is_empty() == every line in form.withheld {
     line.is_unused()
-      or (mistake_on(line, :withheld) is none
+      or (range_on(line) is not none
         and not begins_with_address(line.note)
         and not (are_blocks_known(form) and misses(line, blocks)))
   }

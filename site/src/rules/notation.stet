@@ -6,7 +6,7 @@ import ./prefix { Address, Family, Prefix }
 import ./range { Range, ends_bound_a_prefix, is_before, parts_at }
 
 part bit_order
-part punctuation
+part dash_lemmas
 
 pub type Mistake =
   | blank
@@ -31,9 +31,15 @@ pub spec fn spells_address(text: [u8], address: Address) -> Bool {
   addr.parse_spec(text) is some(parsed) and from_addr(parsed) == address
 }
 
+// What's before and after the first dash, which is a hyphen or an en dash.
+pub spec fn sides_of_dash(text: Str) -> (Str, Str)? {
+  (front, back) = text.replace("–", "-").cut('-')
+  (front, try back)
+}
+
 // Whether what was typed is the range's two ends, in order, or else a prefix that has those ends.
 pub spec fn spells_range(text: Str, range: Range) -> Bool {
-  if text.replace("–", "-").cut('-') is (front, some(back)) {
+  if sides_of_dash(text) is some((front, back)) {
     spells_address(unicode.trim(front), range.first)
       and spells_address(unicode.trim(back), range.last)
       and not is_before(range.last, range.first)
@@ -88,7 +94,7 @@ pub fn read_range(text: Str) -> Range fails Mistake {
   claim if succeeds { result.has(result.first) and result.has(result.last) }
   claim every host: Addr {
     if succeeds
-        and text.replace("–", "-").cut('-') is (front, some(back))
+        and sides_of_dash(text) is some((front, back))
         and addr.parse_spec(unicode.trim(front)) is some(low)
         and addr.parse_spec(unicode.trim(back)) is some(high)
         and is_same_family(host, low) {
@@ -97,15 +103,9 @@ pub fn read_range(text: Str) -> Range fails Mistake {
   }
 
   proof a_dash_is_not_blank(text)
-  (front, some(back)) = text.replace("–", "-").cut('-') else {
-    whole = read_prefix(text)
-    return Range { first: whole.first(), last: whole.last() }
-  }
-
-  (first, last) = (read_address(unicode.trim(front)), read_address(unicode.trim(back)))
-  if first.family != last.family { fail :mixed_families }
-  if last.bits < first.bits { fail :backward(first, last) }
-  Range { first, last }
+  if split_at_dash(text) is some((front, back)) { return read_ends(front, back) }
+  whole = read_prefix(text)
+  Range { first: whole.first(), last: whole.last() }
 }
 
 // Reads a prefix, or a prefix's first and last address with a dash between them.
@@ -116,11 +116,13 @@ pub fn read_block(text: Str) -> Prefix fails Mistake {
     if spells_block(text, block) { succeeds and result == block }
   }
 
+  claim if text.is_blank() { fails }
+
   // The harm to rule out is a block that's rounded, so that she signs for addresses that she didn't
   // type, or loses some that she did.
   claim every host: Addr {
     if succeeds
-        and text.replace("–", "-").cut('-') is (front, some(back))
+        and sides_of_dash(text) is some((front, back))
         and addr.parse_spec(unicode.trim(front)) is some(low)
         and addr.parse_spec(unicode.trim(back)) is some(high) {
       result.contains(from_addr(host))
@@ -128,23 +130,33 @@ pub fn read_block(text: Str) -> Prefix fails Mistake {
     }
   }
 
+  proof a_dash_is_not_blank(text)
   proof ends_have_no_slash(text)
-  block = read_prefix(text) catch mistake {
-    // A dash after a slash is a slip in a prefix's length, and is explained as one.
-    (front, back) = text.replace("–", "-").cut('-')
-    if back is none or front.has('/') { fail mistake }
-    range = read_range(text)
-    range.as_prefix() else fail :not_one_prefix(range)
-  }
-
+  block = read_prefix(text) catch mistake { read_block_by_ends(text) else fail mistake }
   proof ends_bound_a_prefix(block)
   block
 }
 
-proof fn a_dash_is_not_blank(text: Str) {
-  claim if text.is_blank() { text.replace("–", "-") == text and not text.has('-') }
+// Returns none unless the text is meant as two ends. A dash after a slash is a slip in a prefix's
+// length, and is explained as one.
+fn read_block_by_ends(text: Str) -> Prefix? fails Mistake {
+  (front, back) = try split_at_dash(text)
+  if front.has('/') { return none }
+  range = read_ends(front, back)
+  range.as_prefix() else fail :not_one_prefix(range)
+}
 
-  if text.find_bytes("–") is some(at) { utf8_chars_cut(text, at) }
+// The claims have their own `sides_of_dash`, so that a slip here can't change them too.
+fn split_at_dash(text: Str) -> (Text, Text)? {
+  (front, some(back)) = text.replace("–", "-").cut('-') else return none
+  (front, back)
+}
+
+fn read_ends(front: Str, back: Str) -> Range fails Mistake {
+  (first, last) = (read_address(unicode.trim(front)), read_address(unicode.trim(back)))
+  if first.family != last.family { fail :mixed_families }
+  if last.bits < first.bits { fail :backward(first, last) }
+  Range { first, last }
 }
 
 fn read_address(text: Str) -> Address fails Mistake {
