@@ -64,7 +64,7 @@ pub fn difference(before: Grant, after: Grant) -> Difference {
     }
   } by {
     allowed_is_usable(before, route)
-    allowed_is_usable(after, route)
+    allowed_is_usable(after, route)  // The same holds of both letters.
   }
 
   prove every piece: Prefix {

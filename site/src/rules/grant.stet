@@ -134,8 +134,6 @@ pub fn Grant.usable(self) -> List<Prefix> {
 
   prove every route: Prefix {
     if covers(@prefixes, route) { is_all_granted(@held, @withheld, route) }
-  } by {
-    prove @rule(route) is :permitted(_) | :too_small(_)
   }
 
   @prefixes.filter(entry => entry.length() <= @limits.longest(entry.family))

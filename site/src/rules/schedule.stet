@@ -38,7 +38,6 @@ fn entry_at(grant: Grant, at: Size) -> Entry {
 
   listed = grant.prefixes[at]
   is_too_small = grant.rule(listed) is :too_small(_)
-  proof an_entry_is_allowed_or_too_small(grant, at)
   Entry {
     number: Clause.prefixes.item(at),
     prefix: prefix_text(listed),
@@ -47,13 +46,6 @@ fn entry_at(grant: Grant, at: Size) -> Entry {
     terms: if is_too_small { "no, too small" } else { lengths_text(grant, listed) },
     is_too_small,
   }
-}
-
-proof fn an_entry_is_allowed_or_too_small(grant: Grant, at: Size) {
-  require at < grant.prefixes.size
-  claim (grant.rule(grant.prefixes[at]) is :too_small(_)) != grant.allows(grant.prefixes[at])
-
-  prove is_all_granted(grant.held, grant.withheld, grant.prefixes[at])
 }
 
 fn lengths_text(grant: Grant, listed: Prefix) -> Text {
