@@ -138,6 +138,19 @@ address and meets clause 8.
   are kept whole in the same way. The letter's other addresses and sizes break only after a space, a
   colon or a comma, unless they're in a note or in a line that can't be read.
 
+## Limits
+
+- Odd dates get no caution. A first day can be in the year 27, a letter can be dated after its last
+  day, and a replacement can be dated before the letter that it revokes.
+- A replacement can change the holder with no caution. It can also take the reference of any letter
+  but the one that it replaces, and it names an earlier letter that has no reference by its date alone.
+- Only the lowest and the highest AS number are refused as reserved, so `AS23456` and `AS65535` get no
+  caution.
+- If a sample stands in for a first letter that can't be read, editing or deleting it loses that letter.
+- A letter with a very long reference, such as one of 300 characters, may fail to save as a file.
+- Printed sheets aren't numbered, and those in the middle don't name the letter.
+- A very large letter is slow to edit. With 1,000 scattered ranges, a keystroke takes five seconds or more.
+
 ## The rules, and what's proved
 
 The rules are in site/src/rules, which has no vars or views. The proofs cover all of IPv4 and IPv6.
