@@ -1,9 +1,42 @@
 // The page as a whole.
 import test_tabs { BrowserTab, css, open_tab, wait }
 import ./rules/helpers as rule_helpers { form_with_one_range }
-import ./views/helpers { open_saved }
+import ./views/helpers { add_sample, badges, is_stamped, open_saved, tried }
 
 with test_tabs
+
+test "README.md's example works as it's shown" {
+  tab = open_tab("/")
+  add_sample(tab, :blank)
+  expect is_stamped(tab)
+  tab.type("Block 1", "198.18.0.0/20")
+  tab.click("Add a range")
+  tab.type("Range 1", "198.18.5.0/24")
+  expect tab.texts(css("td:is(.entry-number, .entry-prefix, .entry-terms)"))
+      .chunks(3)
+      .map(row => row.join(" "))
+    == [
+      "7.1 198.18.0.0/22 /22 to /24",
+      "7.2 198.18.4.0/24 /24 only",
+      "7.3 198.18.6.0/23 /23 to /24",
+      "7.4 198.18.8.0/21 /21 to /24",
+    ]
+
+  for (label, text) in [
+    ("Holder", "Holder Net"), ("Holder's AS", "AS64500"), ("Carrier", "Carrier Net"),
+    ("Carrier's AS", "AS64510"), ("Signed by", "Ada"),
+  ] {
+    tab.type(label, text)
+  }
+
+  expect badges(tab) == ["Ready to sign"] and not is_stamped(tab)
+  expect tab.has_text(css("#clause-3"), "from 1 March 2027 through 29 February 2028")
+  expect tried(tab, "198.18.9.0/24") == ["Permitted by clause 7.4"]
+  expect tried(tab, "198.18.4.0/23") == ["Excluded by clause 6.1"]
+  tab.click("Print")
+  tab.set_printing(true)
+  expect tab.is_visible(css(".sign-here")) and not tab.is_visible(css(".editor"))
+}
 
 test "long names and long addresses fit the window" {
   set_time_limit(120s)
